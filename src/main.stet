@@ -1,0 +1,36 @@
+// clock-relay --listen HOST:PORT
+//
+// Pairs laboratory clocks for two-way timing exchanges, to find the unsteady one. STATIONS has the
+// stations' names and tokens, as in `ann:TOKEN,bob:TOKEN`.
+import cli
+import net
+import serving
+import tasks
+import server/config
+import ./relay { Relay }
+import ./roster { Roster }
+
+// Relays timing exchanges between clocks, and finds the unsteady one.
+data Options is cli.Cli {
+  listen: net.Address,  // where stations dial in, by UDP
+}
+
+// The exit code is 2 for a bad setting, and 1 for any other failure.
+fn main() {
+  options = cli.read<Options>("clock-relay")
+  station_tokens = config.tokens_from_env("STATIONS")
+  roster = Roster.new(station_tokens.names()) catch e { fail config.exit_error(2, "STATIONS: {e}") }
+
+  _serving = serving.begin()
+  socket = net.listen_udp(options.listen.host, options.listen.port)
+  Console.line("listening on {options.listen}")
+  var relay = Relay { socket, station_tokens, roster }
+  was_told_to_stop = tasks.cancel_when(
+    () => {
+      relay.serve()
+      tasks.is_canceled()
+    },
+    () => { _ = Signal.wait_for_term() },
+  )
+  if not was_told_to_stop { fail config.exit_error(1, "the socket failed") }
+}

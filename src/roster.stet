@@ -1,0 +1,37 @@
+// The stations that may take part, and where each one last dialed in from.
+import net
+import ./station { Name, Station, max_stations }
+
+type Visit { address: net.Peer, heard: MonotonicTime }
+
+pub type Roster { names: List<Name>, visits: Map<Station, Visit> = Map() }
+  where names.size <= max_stations
+
+pub type BadRoster = too_many | bad_name
+
+pub BadRoster is Shown {
+  fn text(self) -> LogLine {
+    match self {
+      :too_many => "there can be at most {max_stations} stations"
+      :bad_name => "a station's name has 1 to 32 letters, digits, dashes, underscores or dots"
+    }
+  }
+}
+
+pub fn Roster.new(names: [Text]) -> Roster fails BadRoster {
+  var checked = List<Name>()
+  for name in Set.of(names) { checked.push(Name.of(name) else fail :bad_name) }
+  checked.sort()
+  if checked.size > max_stations { fail :too_many }
+  Roster { names: checked }
+}
+
+pub fn Roster.find(self, name: Str) -> Station? {
+  Station.of(try @names.find_where(each => each == name))
+}
+
+// A station has one address, and an address has one station, so the latest to dial in wins.
+pub fn Roster.dial_in(edit self, station: Station, address: net.Peer, now: MonotonicTime) {
+  @visits.retain((_, visit) => visit.address != address)
+  @visits[station] = Visit { address, heard: now }
+}
