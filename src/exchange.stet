@@ -141,3 +141,12 @@ pub fn Exchange.accept(edit self, from: Station, stamps: Stamps, hold: Hold) -> 
 pub fn Exchange.reading(self) -> Reading? {
   if @stage is :complete(reading) { reading } else { none }
 }
+
+// Gives up, if the exchange is unfinished and the station is one of its ends.
+pub fn Exchange.abandon(edit self, station: Station) {
+  claim @opener == old @opener and @responder == old @responder
+  claim @stage == old @stage or @stage is :abandoned
+
+  if @stage is :complete(_) { return }
+  if station == @opener or station == @responder { @stage = :abandoned }
+}

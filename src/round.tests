@@ -1,0 +1,54 @@
+const corners = Triangle { a: 0, b: 1, c: 2 }
+const deadline = 500
+
+fn at(time: RelayTime) -> Hold { Hold { arrived: time, left: time } }
+
+fn new_round() -> Round {
+  var next = 0
+  Round.new([corners], deadline, () => {
+    next += 1
+    ExchangeId(next)
+  })
+}
+
+// Plays an exchange in which the responder is `ahead` by that many nanoseconds.
+fn play(edit round: Round, side: Side, ahead: Size, ends: RelayTime = 0) -> Outcome {
+  _ = round.accept(side.id, side.exchange.opener, :probe(0), at(0))
+  _ = round.accept(side.id, side.exchange.responder, :echo(ahead, ahead), at(0))
+  round.accept(side.id, side.exchange.opener, :done(0), at(ends))
+}
+
+test "a triangle closes only when all three of its sides are complete" {
+  var round = new_round()
+  for side in round.sides() {
+    expect round.comparisons().is_empty()
+    expect play(edit round, side, 1 + side.exchange.opener) is :measured(_)
+  }
+
+  expect round.comparisons().map(closed => (closed.ab.offset, closed.bc.offset, closed.ca.offset))
+    == [(1000, 2000, 3000)]
+}
+
+test "stamps count only for the exchange that has their id" {
+  var round = new_round()
+  expect round.accept(ExchangeId(99), 0, :probe(0), at(0)) == :ignored
+  expect round.accept(ExchangeId(2), 0, :probe(0), at(0)) == :ignored
+  expect round.accept(ExchangeId(1), 0, :probe(0), at(0)) == :pass_to(1)
+}
+
+test "an exchange has to finish by the deadline" {
+  var round = new_round()
+  sides = round.sides()
+  expect play(edit round, sides[0], 0, ends: deadline) is :measured(_)
+  expect play(edit round, sides[1], 0, ends: deadline + 1) == :ignored
+}
+
+test "giving up on a station spares what's finished, and other stations' exchanges" {
+  var round = new_round()
+  sides = round.sides()
+  _ = play(edit round, sides[0], 0)
+  round.abandon(0)
+  expect round.find(sides[0].id)?.stage is some(:complete(_))
+  expect play(edit round, sides[1], 0) is :measured(_)
+  expect play(edit round, sides[2], 0) == :ignored
+}
