@@ -1,4 +1,4 @@
-// clock-relay --listen HOST:PORT
+// clock-relay --listen HOST:PORT [--interval 1s]
 //
 // Pairs laboratory clocks for two-way timing exchanges, to find the unsteady one. STATIONS has the
 // stations' names and tokens, as in `ann:TOKEN,bob:TOKEN`.
@@ -7,12 +7,13 @@ import net
 import serving
 import tasks
 import server/config
-import ./relay { Relay }
+import ./relay { Interval, Relay }
 import ./roster { Roster }
 
 // Relays timing exchanges between clocks, and finds the unsteady one.
 data Options is cli.Cli {
-  listen: net.Address,  // where stations dial in, by UDP
+  listen: net.Address,      // where stations dial in, by UDP
+  interval: Interval = 1s,  // the time from one round to the next
 }
 
 // The exit code is 2 for a bad setting, and 1 for any other failure.
@@ -24,7 +25,7 @@ fn main() {
   _serving = serving.begin()
   socket = net.listen_udp(options.listen.host, options.listen.port)
   Console.line("listening on {options.listen}")
-  var relay = Relay { socket, station_tokens, roster }
+  var relay = Relay { socket, station_tokens, roster, interval: options.interval }
   was_told_to_stop = tasks.cancel_when(
     () => {
       relay.serve()

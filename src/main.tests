@@ -1,5 +1,5 @@
 // These tests run the real main on a simulated network and clock.
-import server/scenarios { checkpoint, run_command, send_sigterm, udp_connect_to, write_bytes }
+import server/scenarios { checkpoint, run_command, send_sigterm, udp_connect_to, wait, write_bytes }
 
 with scenarios
 
@@ -10,15 +10,43 @@ fn token(name: Str) -> Text { "the-secret-token-of-{name}" }
 fn tokens(owners: [Text]) -> Text { owners.map(name => "{name}:{token(name)}").join(",") }
 
 fn with_relay(scene: fn()) {
-  scenarios.run(main, settings: ["--listen", "127.0.0.1:8090", "STATIONS={tokens(names)}"], () => {
-    for client in names + ["stranger"] { udp_connect_to(client, 8090) }
-    scene()
-  })
+  scenarios.run(
+    main,
+    settings: ["--listen", "127.0.0.1:8090", "--interval", "10s", "STATIONS={tokens(names)}"],
+    () => {
+      for client in names + ["stranger"] { udp_connect_to(client, 8090) }
+      scene()
+    },
+  )
 }
 
 // Sends a datagram, unless it's empty, and returns the next one that arrives within the limit.
 fn send(client: Str, line: Str, limit: Duration = 10ms) -> Text {
   write_bytes(client, line, limit).bytes().utf8_lossy()
+}
+
+fn receive(client: Str) -> Text { send(client, "") }
+
+fn dial_in(stations: [Text]) {
+  for name in stations {
+    expect send(name, "hello {token(name)}") == "welcome {name}\n"
+  }
+}
+
+// Waits for the relay to have `opener` probe `responder`, and returns the exchange's id.
+fn await_start(opener: Str, responder: Str) -> Text {
+  ["start", id, name] = send(opener, "", 11s).words().list()[..] else panic("no start")
+  expect name == responder
+  id
+}
+
+// Begins a round of ann, bob and cy. Returns the id of the exchange from ann to bob.
+fn start_triangle() -> Text {
+  dial_in(names[..3])
+  id = await_start("ann", "bob")
+  _ = await_start("bob", "cy")
+  _ = await_start("cy", "ann")
+  id
 }
 
 test "a station dials in with its token" {
@@ -32,6 +60,87 @@ test "a datagram that isn't a request gets no reply" {
   with_relay(() => {
     expect send("stranger", each("denied\n", "hello", "hello {"x".repeat(600)}", "\0")) == ""
     expect send("ann", "hello {token("ann")}") == "welcome ann\n"
+  })
+}
+
+test "an exchange goes through the relay, and both ends learn the offset" {
+  with_relay(() => {
+    id = start_triangle()
+    expect send("ann", "probe {id} 1000") == ""
+    expect receive("bob") == "probe {id} 1000\n"
+    expect send("bob", "echo {id} 1400 1450") == ""
+    expect receive("ann") == "echo {id} 1400 1450\n"
+    expect send("ann", "done {id} 1251") == "offset {id} bob 299500 201000\n"
+    expect receive("bob") == "offset {id} ann -299500 201000\n"
+    expect receive("cy") == ""
+  })
+}
+
+test "stamps from a stranger, from a third station or sent twice aren't passed on" {
+  with_relay(() => {
+    id = start_triangle()
+    for client in ["stranger", "cy", "bob"] { expect send(client, "probe {id} 1") == "" }
+    for stamp in [2, 3] { _ = send("ann", "probe {id} {stamp}") }
+    expect receive("bob") == "probe {id} 2\n"
+    expect receive("bob") == ""
+  })
+}
+
+test "both ends are told of stamps that can't be true" {
+  with_relay(() => {
+    id = start_triangle()
+    _ = send("ann", "probe {id} 1000")
+    _ = send("bob", "echo {id} 0 500")
+    _ = receive("ann")
+    expect send("ann", "done {id} 1001") == "impossible {id}\n"
+    expect receive("bob") == "impossible {id}\n"
+  })
+}
+
+test "a probe is ignored after half of its round, and in the next round" {
+  with_relay(() => {
+    id = start_triangle()
+    wait(5s)
+    _ = send("ann", "probe {id} 1")
+    expect await_start("bob", "cy") != ""
+    expect await_start("ann", "bob") != id
+    _ = send("ann", "probe {id} 1")
+    expect receive("bob") == ""
+  })
+}
+
+test "a station that moves can't finish an exchange from either address, and joins the next" {
+  with_relay(() => {
+    id = start_triangle()
+    _ = send("ann", "probe {id} 0")
+    _ = send("bob", "echo {id} 0 0")
+    expect receive("ann") == "echo {id} 0 0\n"
+    expect send("stranger", "hello {token("ann")}") == "welcome ann\n"
+    for client in ["stranger", "ann"] { expect send(client, "done {id} 5") == "" }
+    _ = await_start("stranger", "bob")
+    expect receive("ann") == ""
+  })
+}
+
+test "saying hello again doesn't disturb an exchange" {
+  with_relay(() => {
+    id = start_triangle()
+    dial_in(["ann"])
+    _ = send("ann", "probe {id} 1")
+    expect receive("bob") == "probe {id} 1\n"
+  })
+}
+
+test "nobody is paired once silence leaves only two stations" {
+  with_relay(() => {
+    _ = start_triangle()
+    for _ in 0..2 {
+      _ = await_start("ann", "bob")
+      _ = await_start("bob", "cy")
+      dial_in(["ann", "bob"])
+    }
+
+    expect send("ann", "", 20s) == ""
   })
 }
 

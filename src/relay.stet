@@ -1,37 +1,113 @@
 // The relay's one loop, which owns the socket and all of the state.
+import clock
 import net
+import tasks
 import server/auth
 import server/auth_throttle
 import server/config
+import ./exchange { Hold, Reading, RelayTime, Stamps }
 import ./request { max_request_size }
 import ./roster { Roster }
+import ./round { ExchangeId, Round }
+import ./schedule { Schedule }
+import ./station { Station }
 
-pub data Relay { socket: net.Socket, station_tokens: config.Tokens, roster: Roster }
+pub type Interval = Duration where 10ms <= it <= 24h, "must be from 10ms to 24h"
+
+pub data Relay {
+  socket: net.Socket,
+  station_tokens: config.Tokens,
+  roster: Roster,
+  interval: Interval,
+  schedule: Schedule = Schedule.new(),
+  round: Round = Round.empty(),
+}
 
 // Returns when it's canceled, or the socket fails.
 pub fn Relay.serve(edit self) {
   loop {
+    next_round = Clock.monotonic() + @interval
+    @start_round()
+    if not @handle_until(next_round) { return }
+  }
+}
+
+// Exchanges get only the first half of a round, so that no two readings of a link are much closer
+// together than the interval. That would magnify the link's noise.
+fn Relay.start_round(edit self) {
+  plan = @schedule.next_round(@roster.present(Clock.monotonic()))
+  deadline = Clock.monotonic_micros() + @interval.micros() / 2
+  @round = Round.new(plan, deadline, () => ExchangeId(clock.random_id(Int.max_value())))
+  for side in @round.sides() {
+    @tell(side.exchange.opener, "start {Int(side.id)} {@roster.name(side.exchange.responder)}")
+  }
+}
+
+// Returns false if there will be no more datagrams.
+fn Relay.handle_until(edit self, end: MonotonicTime) -> Bool {
+  loop {
+    if tasks.is_canceled() { return false }
+    time_left = end - Clock.monotonic()
+    if time_left <= 0s { return true }
+
     var bytes = List<u8>()
-    match Udp.receive(@socket, edit bytes, max_request_size) {
-      :ok(_, sender) => @handle(sender, bytes)
-      :refused | :timed_out => {}
-      :closed | :canceled | :malformed => return
+    match tasks.limit_waits(time_left, () => Udp.receive(@socket, edit bytes, max_request_size)) {
+      :ok(_, sender) => @handle(sender, bytes, Clock.monotonic_micros())
+      :refused | :timed_out | :canceled => {}
+      :closed | :malformed => return false
     }
   }
 }
 
 // Anything that isn't a request gets no reply, so that two servers can't keep each other busy.
-fn Relay.handle(edit self, sender: net.Peer, datagram: [u8]) {
+fn Relay.handle(edit self, sender: net.Peer, datagram: [u8], arrived: RelayTime) {
   match request.parse(datagram) else return {
     :hello(token) => @greet(sender, token)
+    :stamped(id, stamps) => @pass_on(sender, id, stamps, arrived)
   }
 }
 
 fn Relay.greet(edit self, sender: net.Peer, token: Str) {
   name = token_owner(sender, token, @station_tokens) else return @deny(sender)
   station = @roster.find(name) else panic("the roster has every name that has a token")
+  if @roster.address(station) != sender {
+    // The new address may have another clock, whose stamps mustn't be mixed with the old one's.
+    @round.abandon(station)
+    Log.line("{name} dialed in")
+  }
+
   @roster.dial_in(station, sender, Clock.monotonic())
   @send(sender, "welcome {name}")
+}
+
+fn Relay.pass_on(edit self, sender: net.Peer, id: ExchangeId, stamps: Stamps, arrived: RelayTime) {
+  from = @roster.station_at(sender) else return
+  ends = @round.find(id) else return
+  line = request.stamped_line(id, stamps)
+
+  // What the relay does between here and the send counts as transit, so keep that short.
+  hold = Hold { arrived, left: Clock.monotonic_micros() }
+  match @round.accept(id, from, stamps, hold) {
+    :ignored => {}
+    :pass_to(station) => @tell(station, line)
+    :measured(reading) => @announce(id, ends.opener, ends.responder, reading)
+    :impossible => for end in [ends.opener, ends.responder] { @tell(end, "impossible {Int(id)}") }
+  }
+}
+
+// Tells each end how far the other is ahead of it.
+fn Relay.announce(self, id: ExchangeId, opener: Station, responder: Station, reading: Reading) {
+  for (to, other, ahead) in [
+    (opener, responder, reading.offset),
+    (responder, opener, -reading.offset),
+  ] {
+    @tell(to, "offset {Int(id)} {@roster.name(other)} {ahead} {reading.delay}")
+  }
+}
+
+// A station has no address once another has dialed in from the same one.
+fn Relay.tell(self, station: Station, line: Str) {
+  @send(@roster.address(station) else return, line)
 }
 
 fn token_owner(sender: net.Peer, token: Str, tokens: config.Tokens) -> Text? {

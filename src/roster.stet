@@ -2,6 +2,8 @@
 import net
 import ./station { Name, Station, max_stations }
 
+const silence_limit = 30s
+
 type Visit { address: net.Peer, heard: MonotonicTime }
 
 pub type Roster { names: List<Name>, visits: Map<Station, Visit> = Map() }
@@ -30,8 +32,34 @@ pub fn Roster.find(self, name: Str) -> Station? {
   Station.of(try @names.find_where(each => each == name))
 }
 
+pub fn Roster.name(self, station: Station) -> read Name {
+  @names.get(station) else panic("every station comes from the roster")
+}
+
 // A station has one address, and an address has one station, so the latest to dial in wins.
 pub fn Roster.dial_in(edit self, station: Station, address: net.Peer, now: MonotonicTime) {
   @visits.retain((_, visit) => visit.address != address)
   @visits[station] = Visit { address, heard: now }
+}
+
+pub fn Roster.address(self, station: Station) -> net.Peer? { @visits.get(station)?.address }
+
+pub fn Roster.station_at(self, address: net.Peer) -> Station? {
+  for station, visit in @visits {
+    if visit.address == address { return station }
+  }
+
+  none
+}
+
+// Returns the stations that have said hello lately, in order.
+pub fn Roster.present(self, now: MonotonicTime) -> List<Station> {
+  var present = List<Station>()
+  for station in 0..@names.size {
+    if @visits.get(station) is some(visit) and now - visit.heard <= silence_limit {
+      present.push(station)
+    }
+  }
+
+  present
 }
