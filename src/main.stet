@@ -5,6 +5,7 @@
 import cli
 import net
 import serving
+import sockets { Datagrams }
 import tasks
 import server/config
 import ./relay { Interval, Relay }
@@ -24,6 +25,10 @@ fn main() {
 
   _serving = serving.begin()
   socket = net.listen_udp(options.listen.host, options.listen.port)
+  if Datagrams.set_option(socket, :timestamps, :on) is not :done {
+    fail config.exit_error(1, "this system can't say when a datagram arrived")
+  }
+
   Console.line("listening on {options.listen}")
   var relay = Relay { socket, station_tokens, roster, interval: options.interval }
   was_told_to_stop = tasks.cancel_when(

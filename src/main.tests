@@ -1,5 +1,7 @@
 // These tests run the real main on a simulated network and clock.
-import server/scenarios { checkpoint, run_command, send_sigterm, udp_connect_to, wait, write_bytes }
+import server/scenarios {
+  checkpoint, main_host, run_command, send_sigterm, udp_connect_to, wait, write_bytes,
+}
 
 with scenarios
 

@@ -1,6 +1,7 @@
 // The relay's one loop, which owns the socket and all of the state.
 import clock
 import net
+import sockets { Datagrams }
 import tasks
 import server/auth
 import server/auth_throttle
@@ -23,7 +24,7 @@ pub data Relay {
   round: Round = Round.empty(),
 }
 
-// Returns when it's canceled, or the socket fails.
+// Returns when it's canceled, or the socket fails. The socket has to have :timestamps on.
 pub fn Relay.serve(edit self) {
   loop {
     next_round = Clock.monotonic() + @interval
@@ -51,12 +52,23 @@ fn Relay.handle_until(edit self, end: MonotonicTime) -> Bool {
     if time_left <= 0s { return true }
 
     var bytes = List<u8>()
-    match tasks.limit_waits(time_left, () => Udp.receive(@socket, edit bytes, max_request_size)) {
-      :ok(_, sender) => @handle(sender, bytes, Clock.monotonic_micros())
-      :refused | :timed_out | :canceled => {}
-      :closed | :malformed => return false
+    match tasks.limit_waits(
+      time_left,
+      () => Datagrams.receive(@socket, edit bytes, max_request_size),
+    ) {
+      :ok(received) => @handle(received.sender, bytes, arrival_time(received) else continue)
+      :timed_out | :canceled => {}
+      :failed(_) | :malformed => return false
     }
   }
+}
+
+// A datagram is already being held while it waits in the socket's queue, so its arrival comes from
+// the kernel's stamp. That's on the wall clock. If the date has just been put back, the stamp is in
+// the future and the wait can't be known, so it's left to count as transit.
+fn arrival_time(received: sockets.Received) -> RelayTime? {
+  queued = max(Clock.now() - try received.time, 0s)
+  RelayTime.of(Clock.monotonic_micros() - queued.micros())
 }
 
 // Anything that isn't a request gets no reply, so that two servers can't keep each other busy.
