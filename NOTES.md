@@ -6,7 +6,8 @@
 - **What is a whole unit?** Stamps are in nanoseconds. An offset is half of a difference of stamps,
   so it's given in picoseconds, where it needs no rounding.
 - **What is unsteadiness?** It's taken to be the Allan deviation over one round, split among the
-  clocks by the three-cornered hat. So a clock that's wrong, or steadily fast, isn't unsteady.
+  clocks by the three-cornered hat, in its covariance form. So a clock that's wrong, or steadily
+  fast, isn't unsteady.
 - **Must results outlast a restart?** It isn't asked for, so nothing is saved.
 
 ## Rules that must always hold

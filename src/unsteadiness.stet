@@ -1,0 +1,145 @@
+// Estimates each clock's own unsteadiness from the triangles that it was in.
+//
+// When a clock's rate changes, both of its links show the change, and the third link doesn't. So
+// the mean product of the changes on its two links is its own variance, and the other clocks' parts
+// average away. This is the three-cornered hat in its covariance form (Groslambert's). Where loops
+// add up it equals the usual (AB + AC - BC) / 2, but it doesn't charge a link's noise to a clock.
+import big { Integer }
+import ./exchange { Reading }
+import ./round { Comparison }
+import ./station { Station }
+import ./triangle { Triangle }
+
+// A difference between two clocks' rates, or a change in one, in parts per 10^18.
+type Rate = i128 where -(1 << 120) <= it <= 1 << 120
+
+// How much each side's rate changed, over three rounds in a row.
+pub data Sample { triangle: Triangle, ab: Rate, bc: Rate, ca: Rate }
+
+// Uses the real times between the readings, so a round that's late doesn't make a fast clock look
+// unsteady. Returns none unless the times are in order.
+fn rate_change(first: Reading, second: Reading, third: Reading) -> Rate? {
+  claim (result is not none) == (first.at < second.at < third.at)
+
+  if not (first.at < second.at < third.at) { return none }
+  before = (second.offset - first.offset) * 1_000_000_000_000 / (second.at - first.at)
+  after = (third.offset - second.offset) * 1_000_000_000_000 / (third.at - second.at)
+  after - before
+}
+
+fn sample(first: Comparison, second: Comparison, third: Comparison) -> Sample? {
+  require first.triangle == third.triangle, second.triangle == third.triangle
+  claim if result is some(made) { made.triangle == third.triangle }
+
+  Sample {
+    triangle: third.triangle,
+    ab: try rate_change(first.ab, second.ab, third.ab),
+    bc: try rate_change(first.bc, second.bc, third.bc),
+    ca: try rate_change(first.ca, second.ca, third.ca),
+  }
+}
+
+// Returns a sample for each time that a triangle closed in three rounds in a row.
+pub fn samples(rounds: [List<Comparison>]) -> List<Sample> {
+  claim every each in result { has_closed(each.triangle, rounds) }
+
+  var found = List<Sample>()
+  for at in 2..rounds.size {
+    for third in rounds[at] {
+      first = rounds[at - 2].first_where(each => each.triangle == third.triangle) else continue
+      second = rounds[at - 1].first_where(each => each.triangle == third.triangle) else continue
+      found.push(sample(first, second, third) else continue)
+    }
+  }
+
+  found
+}
+
+pub spec fn has_closed(triangle: Triangle, rounds: [List<Comparison>]) -> Bool {
+  any round in rounds {
+    any closed in round { closed.triangle == triangle }
+  }
+}
+
+// The product of the changes on a corner's two links. One of them runs toward the corner and the
+// other away from it, so the sign is flipped.
+fn Sample.share(self, corner: Station) -> Integer {
+  require @triangle.has(corner)
+
+  (toward, away) = if corner == @triangle.a {
+    (@ca, @ab)
+  } else if corner == @triangle.b {
+    (@ab, @bc)
+  } else {
+    (@bc, @ca)
+  }
+
+  Integer.from_i128(-toward).mul(Integer.from_i128(away))
+}
+
+// Where the loop adds up, a share is just what the usual three-cornered hat gives.
+pub proof fn is_the_three_cornered_hat(s: Sample) {
+  require s.ab + s.bc + s.ca == 0
+
+  claim 2 * s.share(s.triangle.a).value() == s.ab * s.ab + s.ca * s.ca - s.bc * s.bc
+  claim 2 * s.share(s.triangle.b).value() == s.ab * s.ab + s.bc * s.bc - s.ca * s.ca
+  claim 2 * s.share(s.triangle.c).value() == s.bc * s.bc + s.ca * s.ca - s.ab * s.ab
+}
+
+// If a clock agrees with either of the others, the third can do anything without harming it.
+pub proof fn a_steady_pair_is_not_blamed(s: Sample) {
+  claim if s.ab == 0 {
+    s.share(s.triangle.a).value() == 0 and s.share(s.triangle.b).value() == 0
+  }
+
+  claim if s.bc == 0 {
+    s.share(s.triangle.b).value() == 0 and s.share(s.triangle.c).value() == 0
+  }
+
+  claim if s.ca == 0 {
+    s.share(s.triangle.c).value() == 0 and s.share(s.triangle.a).value() == 0
+  }
+}
+
+// The sums are big integers, so a clock that jumps by centuries overflows nothing, and rounding
+// never decides whether an estimate is negative.
+pub data Estimate {
+  station: Station,
+  samples: Size,
+  total: Integer,    // the sum of its shares
+  squares: Integer,  // the sum of their squares
+} where samples > 0
+
+// Returns none if the station is in no sample.
+pub fn estimate(station: Station, all: [Sample]) -> Estimate? {
+  claim (result is not none) == all.any(each => each.triangle.has(station))
+  claim if result is some(made) { made.station == station }
+
+  own = all.filter(each => each.triangle.has(station))
+  if own.is_empty() { return none }
+  var total = Integer.from_int(0), squares = Integer.from_int(0)
+  for each in own {
+    share = each.share(station)
+    total = total.add(share)
+    squares = squares.add(share.mul(share))
+  }
+
+  Estimate { station, samples: own.size, total, squares }
+}
+
+// The Allan variance, in parts per 10^36. It's rounded down, so it's negative if the total is.
+pub fn Estimate.variance(self) -> Integer {
+  claim (result.value() < 0) == (@total.value() < 0)
+
+  division = @total.div_rem_floor(Integer.from_int(2 * @samples)) else panic("samples isn't 0")
+  division.quotient
+}
+
+// The Allan deviation, in parts per 10^18. No clock can have a negative variance, so such an
+// estimate gives none, and not a zero that would pass for a perfect clock.
+pub fn Estimate.deviation(self) -> big.Nat? {
+  claim (result is none) == (@total.value() < 0)
+
+  variance = @variance()
+  if variance.negative { none } else { variance.magnitude.sqrt() }
+}
