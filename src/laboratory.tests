@@ -1,0 +1,35 @@
+// A made-up laboratory, for tests that need to know what the clocks really did.
+import random
+import ./exchange { Reading }
+import ./round { Comparison }
+import ./schedule { Schedule }
+import ./station { Station }
+
+pub data Laboratory {
+  rng: random.Rng,
+  jitter: List<F64>,       // each clock's, in picoseconds
+  link_jitter: F64 = 0.0,  // each reading's
+  schedule: Schedule = Schedule.new(),
+  rounds: List<List<Comparison>> = [],
+}
+
+pub fn Laboratory.run(edit self, rounds: Size) {
+  present = List.filled_by(@jitter.size, i => Station(i))
+  for _ in 0..rounds {
+    errors = @jitter.map(size => @rng.normal() * size)
+    var closed = List<Comparison>()
+    for triangle in @schedule.next_round(present) {
+      ab = @compare(errors[triangle.b] - errors[triangle.a])
+      bc = @compare(errors[triangle.c] - errors[triangle.b])
+      ca = @compare(errors[triangle.a] - errors[triangle.c])
+      closed.push(Comparison { triangle, ab, bc, ca })
+    }
+
+    @rounds.push(closed)
+  }
+}
+
+fn Laboratory.compare(edit self, offset: F64) -> Reading {
+  measured = (offset + @rng.normal() * @link_jitter).to_int() else panic("jitter is small")
+  Reading { offset: measured, delay: 0, at: @rounds.size * 1_000_000 }
+}

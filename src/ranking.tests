@@ -1,0 +1,56 @@
+import random
+import ./laboratory { Laboratory }
+
+fn rank_after(rounds: Size, jitter: [F64], link_jitter: F64 = 0.0, seed: Int = 0) -> Ranking {
+  var lab = Laboratory { rng: random.new(seed), jitter: copy jitter, link_jitter }
+  lab.run(rounds)
+  rank(lab.rounds)
+}
+
+test "the wandering clock is found, wherever it is in the roster" {
+  count = each(3, 4, 7)
+  culprit = each(0..count)
+  jitter = List.filled_by(count, i => if i == culprit { 1e4 } else { 1e3 })
+  expect rank_after(200, jitter, link_jitter: 3e3).wandering == culprit
+}
+
+test "two wandering clocks lead the ranking, and neither is singled out" {
+  ranking = rank_after(400, [1e2, 1e4, 1e2, 1.5e4, 1e2])
+  expect ranking.estimates[..2].map(each => each.station) == [3, 1]
+  expect ranking.wandering is none
+}
+
+test "two clocks alone are never ranked, however much they disagree" {
+  expect rank_after(200, [1.0, 1e9]) == Ranking { estimates: [], wandering: none }
+}
+
+test "nobody is singled out among perfect clocks, or on the first few samples" {
+  expect rank_after(100, [0.0, 0.0, 0.0]).wandering is none
+  early = rank_after(18, [0.0, 1e6, 0.0])
+  expect early.estimates[0].station == 1 and early.wandering is none
+}
+
+test "equal clocks aren't singled out by chance" {
+  (jitter, link_jitter) = each((1e3, 0.0), (0.0, 1e3), (1e3, 1e3))
+  rounds = each(25, 60)
+  for seed in 0..100 {
+    expect rank_after(rounds, [jitter; 3], link_jitter, seed).wandering is none
+  }
+}
+
+test "a newcomer isn't blamed for its noisy first samples" {
+  for seed in 0..20 {
+    var lab = Laboratory { rng: random.new(seed), jitter: [0.0, 0.0, 0.0], link_jitter: 1e4 }
+    lab.run(400)
+    lab.jitter.push(0.0)
+    lab.run(16)
+    expect rank(lab.rounds).wandering is none
+  }
+}
+
+test "one wild reading of a link isn't blamed on a clock" {
+  var lab = Laboratory { rng: random.new(0), jitter: [1e3, 1e3, 1e3, 1e3], link_jitter: 1e3 }
+  lab.run(100)
+  lab.rounds[each(50..58)][0].ab.offset += 1_000_000_000
+  expect rank(lab.rounds).wandering is none
+}
