@@ -1,26 +1,32 @@
-// clock-relay --listen HOST:PORT [--interval 1s]
+// clock-relay --listen HOST:PORT [--interval 1s] [--tolerance 500us]
 //
 // Pairs laboratory clocks for two-way timing exchanges, to find the unsteady one. STATIONS has the
-// stations' names and tokens, as in `ann:TOKEN,bob:TOKEN`.
+// stations' names and tokens, as in `ann:TOKEN,bob:TOKEN`, and TEAM has those of the people who may
+// read reports.
 import cli
 import net
 import serving
 import sockets { Datagrams }
 import tasks
 import server/config
+import ./history { History }
 import ./relay { Interval, Relay }
 import ./roster { Roster }
 
 // Relays timing exchanges between clocks, and finds the unsteady one.
 data Options is cli.Cli {
-  listen: net.Address,      // where stations dial in, by UDP
-  interval: Interval = 1s,  // the time from one round to the next
+  listen: net.Address,           // where stations dial in, by UDP
+  interval: Interval = 1s,       // the time from one round to the next
+  tolerance: Tolerance = 500us,  // how much the offsets around a loop may be out by
 }
+
+type Tolerance = Duration where it >= 0s, "can't be negative"
 
 // The exit code is 2 for a bad setting, and 1 for any other failure.
 fn main() {
   options = cli.read<Options>("clock-relay")
   station_tokens = config.tokens_from_env("STATIONS")
+  team_tokens = config.tokens_from_env("TEAM")
   roster = Roster.new(station_tokens.names()) catch e { fail config.exit_error(2, "STATIONS: {e}") }
 
   _serving = serving.begin()
@@ -30,7 +36,16 @@ fn main() {
   }
 
   Console.line("listening on {options.listen}")
-  var relay = Relay { socket, station_tokens, roster, interval: options.interval }
+  history = History.new(i128(options.tolerance.micros()) * 1_000_000)
+  var relay = Relay {
+    socket,
+    station_tokens,
+    team_tokens,
+    roster,
+    history,
+    interval: options.interval,
+  }
+
   was_told_to_stop = tasks.cancel_when(
     () => {
       relay.serve()

@@ -14,7 +14,14 @@ fn tokens(owners: [Text]) -> Text { owners.map(name => "{name}:{token(name)}").j
 fn with_relay(scene: fn()) {
   scenarios.run(
     main,
-    settings: ["--listen", "127.0.0.1:8090", "--interval", "10s", "STATIONS={tokens(names)}"],
+    settings: [
+      "--listen",
+      "127.0.0.1:8090",
+      "--interval",
+      "10s",
+      "STATIONS={tokens(names)}",
+      "TEAM={tokens(["tess"])}",
+    ],
     () => {
       for client in names + ["stranger"] { udp_connect_to(client, 8090) }
       scene()
@@ -146,10 +153,64 @@ test "nobody is paired once silence leaves only two stations" {
   })
 }
 
+test "only the team gets reports, and its tokens don't dial in" {
+  with_relay(() => {
+    expect send("stranger", "report {each("x", token("ann"))}") == "denied\n"
+    expect send("stranger", "hello {token("tess")}") == "denied\n"
+    dial_in(["bob"])
+    expect send("stranger", "report {token("tess")}") == """
+      report round=0 page=1 pages=1
+      verdict none
+      clock ann unmeasured samples=0 absent
+      clock bob unmeasured samples=0 present
+      clock cy unmeasured samples=0 absent
+      clock di unmeasured samples=0 absent
+
+      """
+  })
+}
+
+// Plays an exchange that takes no time, in which the responder is `ahead` by that many nanoseconds.
+fn play(id: Str, opener: Str, responder: Str, ahead: Int) {
+  start = 1_000_000_000
+  _ = send(opener, "probe {id} {start}")
+  _ = receive(responder)
+  _ = send(responder, "echo {id} {start + ahead} {start + ahead}")
+  _ = receive(opener)
+  expect send(opener, "done {id} {start}").starts_with("offset {id} ")
+  _ = receive(responder)
+}
+
+test "exchanges become a ranking, and a loop that's out by more than the tolerance is reported" {
+  with_relay(() => {
+    miss = each(500_000, 500_001)
+    for bob_ahead in [0, 0, 20_000] {
+      dial_in(names[..3])
+      ids = [await_start("ann", "bob"), await_start("bob", "cy"), await_start("cy", "ann")]
+      play(ids[0], "ann", "bob", bob_ahead)
+      play(ids[1], "bob", "cy", -bob_ahead)
+      play(ids[2], "cy", "ann", miss)
+    }
+
+    wait(10s)
+    lines = send("stranger", "report {token("tess")}").lines().map(line => Text(line))
+
+    // Bob's rate changed by 20 us in 10 s, and the deviation is that over the square root of 2.
+    expect lines[2..5] == [
+      "clock bob 1.41e-6 samples=1 present",
+      "clock ann 0 samples=1 present",
+      "clock cy 0 samples=1 present",
+    ]
+    links =
+      ["ann bob", "ann cy", "bob cy"].map(ends => "link {ends} failed=1 passed=0 miss_ps=500001000")
+    expect lines[6..] == links[..if miss > 500_000 { 3 } else { 0 }]
+  })
+}
+
 test "a roster that can't be used stops the relay from starting" {
   scenarios.run(main, autostart: false, () => {
     roster = tokens(each(["a/b"], ["n".repeat(33)], List.filled_by(65, i => "s{i}")))
-    result = run_command("STATIONS={roster} --listen 127.0.0.1:8090")
+    result = run_command("STATIONS={roster} TEAM={tokens(["tess"])} --listen 127.0.0.1:8090")
     expect result.exit_code == 2 and result.stderr.contains("STATIONS: ")
   })
 }

@@ -7,6 +7,7 @@ import server/auth
 import server/auth_throttle
 import server/config
 import ./exchange { Hold, Reading, RelayTime, Stamps }
+import ./history { History }
 import ./request { max_request_size }
 import ./roster { Roster }
 import ./round { ExchangeId, Round }
@@ -18,7 +19,9 @@ pub type Interval = Duration where 10ms <= it <= 24h, "must be from 10ms to 24h"
 pub data Relay {
   socket: net.Socket,
   station_tokens: config.Tokens,
+  team_tokens: config.Tokens,
   roster: Roster,
+  history: History,
   interval: Interval,
   schedule: Schedule = Schedule.new(),
   round: Round = Round.empty(),
@@ -30,6 +33,7 @@ pub fn Relay.serve(edit self) {
     next_round = Clock.monotonic() + @interval
     @start_round()
     if not @handle_until(next_round) { return }
+    @history.add_round(@round.comparisons())
   }
 }
 
@@ -76,6 +80,7 @@ fn Relay.handle(edit self, sender: net.Peer, datagram: [u8], arrived: RelayTime)
   match request.parse(datagram) else return {
     :hello(token) => @greet(sender, token)
     :stamped(id, stamps) => @pass_on(sender, id, stamps, arrived)
+    :report(token, page) => @send_report(sender, token, page)
   }
 }
 
@@ -120,6 +125,12 @@ fn Relay.announce(self, id: ExchangeId, opener: Station, responder: Station, rea
 // A station has no address once another has dialed in from the same one.
 fn Relay.tell(self, station: Station, line: Str) {
   @send(@roster.address(station) else return, line)
+}
+
+fn Relay.send_report(edit self, sender: net.Peer, token: Str, page: Size) {
+  if token_owner(sender, token, @team_tokens) is none { return @deny(sender) }
+  text = @history.report_page(page, @roster, Clock.monotonic())
+  @send(sender, text.trim_end())
 }
 
 fn token_owner(sender: net.Peer, token: Str, tokens: config.Tokens) -> Text? {

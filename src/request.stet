@@ -4,7 +4,10 @@ import ./round { ExchangeId }
 
 pub const max_request_size = 512
 
-pub type Request = hello(token: Text) | stamped(ExchangeId, Stamps)
+pub type Request =
+  | hello(token: Text)
+  | stamped(ExchangeId, Stamps)
+  | report(token: Text, page: Size)
 
 pub fn parse(datagram: [u8]) -> Request? {
   match (try datagram.utf8()).words().list() {
@@ -13,6 +16,8 @@ pub fn parse(datagram: [u8]) -> Request? {
     ["echo", id, t2, t3] =>
       :stamped(try parse_id(id), :echo(try parse_stamp(t2), try parse_stamp(t3)))
     ["done", id, t4] => :stamped(try parse_id(id), :done(try parse_stamp(t4)))
+    ["report", token] => :report(token, 1)
+    ["report", token, page] => :report(token, try Size.of(try page.parse_digits(10)))
     else => none
   }
 }

@@ -32,6 +32,8 @@ pub fn Roster.find(self, name: Str) -> Station? {
   Station.of(try @names.find_where(each => each == name))
 }
 
+pub fn Roster.stations(self) -> List<Station> { List.filled_by(@names.size, i => Station(i)) }
+
 pub fn Roster.name(self, station: Station) -> read Name {
   @names.get(station) else panic("every station comes from the roster")
 }

@@ -19,6 +19,7 @@ def relay(names, *options):
         env={
             **os.environ,
             "STATIONS": ",".join(f"{name}:{token(name)}" for name in names),
+            "TEAM": f"tess:{token('tess')}",
         },
         stdout=subprocess.PIPE,
     )

@@ -1,0 +1,37 @@
+import big { Integer }
+import ./triangle { Link }
+
+fn estimate(station: Station, total: Int) -> Estimate {
+  Estimate { station, samples: 2, total: Integer.from_int(total), squares: Integer.from_int(0) }
+}
+
+test "a report has the verdict, every clock, and then the bad links" {
+  clocks = Ranking {
+    estimates: [estimate(1, 4_000_000_000_000), estimate(3, 0), estimate(0, -1)],
+    wandering: 1,
+  }
+
+  links = [BadLink { link: Link { low: 0, high: 3 }, failed: 2, passed: 1, largest_miss: 500 }]
+  expect lines(Roster.new(["di", "cy", "bob", "ann"]), [0, 1], clocks, links) == [
+    "verdict wandering bob",
+    "clock bob 1.00e-12 samples=2 present",
+    "clock di 0 samples=2 absent",
+    "clock ann unresolved samples=2 present",
+    "clock cy unmeasured samples=0 absent",
+    "link ann di failed=2 passed=1 miss_ps=500",
+  ]
+}
+
+expect scientific(big.Nat.from_u64(7)) == "7.00e-18"
+expect scientific(big.Nat.from_u64(1_239_000_000)) == "1.23e-9"
+expect scientific(big.Nat.from_u64(12_000_000_000_000_000_000)) == "1.20e1"
+
+test "pages fit in a datagram, and together have every line in order" (sizes: [u8]) {
+  all = (sizes + [200; 12]).map(size => "x".repeat(1 + Int(size)))
+  report = Report.new(Int.max_value(), all)
+  pages = List.filled_by(report.pages.size, i => report.page(i + 1))
+  expect pages.size > 1 and pages.all(page => page.size <= 1200)
+  expect pages.flat_map(page => page.lines()[1..].map(line => Text(line))) == all
+}
+
+expect Report.new(5, ["a"]).page(2) == "report round=5 page=2 pages=1\n"
