@@ -1,0 +1,53 @@
+// Fetches a report a page at a time.
+import net
+import settings
+import ./inbox { Failure }
+
+const max_attempts = 5
+
+data Page { round: Int, number: Int, pages: Int, body: Text }
+
+// Starts again if another reader has a newer report made meanwhile.
+pub fn fetch_report(socket: net.Socket, token: settings.Secret) -> Text {
+  loop {
+    if fetch_pages(socket, token) is some(text) { return text }
+  }
+}
+
+// Returns none unless all of the pages are of the same report.
+fn fetch_pages(socket: net.Socket, token: settings.Secret) -> Text? {
+  first = fetch_page(socket, token, 1)
+  var text = first.body
+  for number in 2..=first.pages {
+    page = fetch_page(socket, token, number)
+    if page.round != first.round { return none }
+    text.add(page.body)
+  }
+
+  text
+}
+
+fn fetch_page(socket: net.Socket, token: settings.Secret, number: Int) -> Page {
+  for _ in 0..max_attempts {
+    _ = Udp.write(socket, "report {token.expose()} {number}\n")
+    end = Clock.monotonic() + 1s
+    while inbox.receive(socket, end) is some(message) {
+      if parse_page(message) is some(page) and page.number == number { return page }
+    }
+  }
+
+  fail Failure.no_answer
+}
+
+fn parse_page(message: Str) -> Page? {
+  (heading, body) = message.cut('\n')
+  ["report", round, number, pages] = heading.words().list()[..] else return none
+  Page {
+    round: try number_after("round=", round),
+    number: try number_after("page=", number),
+    pages: try number_after("pages=", pages),
+    body: try body,
+  }
+}
+
+fn number_after(label: Str, word: Str) -> Int? { (try word.strip_prefix(label)).to_int() }
