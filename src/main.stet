@@ -3,6 +3,10 @@
 // Pairs laboratory clocks for two-way timing exchanges, to find the unsteady one. STATIONS has the
 // stations' names and tokens, as in `ann:TOKEN,bob:TOKEN`, and TEAM has those of the people who may
 // read reports.
+
+// One loop holds all of the state, so a panic anywhere would end the relay.
+must only panic explicitly
+
 import cli
 import net
 import serving

@@ -1,5 +1,5 @@
 // Chooses the pairs to compare, always as the three sides of a triangle.
-import ./station { Station }
+import ./station { Station, is_rising }
 import ./triangle { Link, Triangle }
 
 // Remembers the number of the last plan that used each triangle and each link.
@@ -35,10 +35,6 @@ pub fn Planner.plan(edit self, present: [Station]) -> List<Triangle> {
   }
 
   plan
-}
-
-pub fn is_rising(stations: [Station]) -> Bool {
-  every i in 1..stations.size { stations[i - 1] < stations[i] }
 }
 
 spec fn is_among(chosen: Triangle, stations: [Station]) -> Bool {

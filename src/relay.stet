@@ -103,8 +103,9 @@ fn Relay.pass_on(edit self, sender: net.Peer, id: ExchangeId, stamps: Stamps, ar
   line = request.stamped_line(id, stamps)
 
   // What the relay does between here and the send counts as transit, so keep that short.
-  hold = Hold { arrived, left: Clock.monotonic_micros() }
-  match @round.accept(id, from, stamps, hold) {
+  left = Clock.monotonic_micros()
+  if left < arrived { panic("the monotonic clock never goes back") }
+  match @round.accept(id, from, stamps, Hold { arrived, left }) {
     :ignored => {}
     :pass_to(station) => @tell(station, line)
     :measured(reading) => @announce(id, ends.opener, ends.responder, reading)

@@ -1,6 +1,6 @@
 // The stations that may take part, and where each one last dialed in from.
 import net
-import ./station { Name, Station, max_stations }
+import ./station { Name, Station, is_rising, max_stations }
 
 const silence_limit = 30s
 
@@ -56,8 +56,12 @@ pub fn Roster.station_at(self, address: net.Peer) -> Station? {
 
 // Returns the stations that have said hello lately, in order.
 pub fn Roster.present(self, now: MonotonicTime) -> List<Station> {
+  claim is_rising(result)
+
   var present = List<Station>()
   for station in 0..@names.size {
+    invariant is_rising(present) and every earlier in present { earlier < station }
+
     if @visits.get(station) is some(visit) and now - visit.heard <= silence_limit {
       present.push(station)
     }

@@ -1,6 +1,6 @@
 // Decides which triangles each round measures.
 import ./planner { Planner }
-import ./station { Station }
+import ./station { Station, is_rising }
 import ./triangle { Triangle }
 
 // Unsteadiness shows only over three rounds in a row, so a plan has to last longer than that.
@@ -12,7 +12,7 @@ pub fn Schedule.new() -> Schedule { Schedule { planner: Planner.new() } }
 
 // A newcomer waits for the next plan, so that one that comes and goes can't keep breaking this one.
 pub fn Schedule.next_round(edit self, present: [Station]) -> List<Triangle> {
-  require planner.is_rising(present)
+  require is_rising(present)
 
   @plan.retain(kept => kept.corners().all(corner => present.has(corner)))
   if @rounds_left == 0 or @plan.is_empty() {

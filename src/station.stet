@@ -5,6 +5,10 @@ pub const max_stations = 64
 // A station's position in the roster, which is sorted by name.
 pub type Station = Int where 0 <= it < max_stations
 
+pub fn is_rising(stations: [Station]) -> Bool {
+  every i in 1..stations.size { stations[i - 1] < stations[i] }
+}
+
 // A name is one word of a message, so it can't have a space in it.
 pub type Name = Text where 1 <= it.size <= 32 and it.bytes.all(is_name_byte)
 
