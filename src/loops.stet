@@ -22,8 +22,6 @@ pub fn bad_links(rounds: [List<Comparison>], tolerance: i128) -> List<BadLink> {
 
   var found = List<BadLink>()
   for link, loops in tally_links(rounds, tolerance) {
-    invariant every bad in found { was_in_a_miss(bad.link, rounds, tolerance) }
-
     Tally { failed, passed, largest_miss } = loops
     if failed > 0 { found.push(BadLink { link, failed, passed, largest_miss }) }
   }

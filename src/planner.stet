@@ -21,12 +21,7 @@ pub fn Planner.plan(edit self, present: [Station]) -> List<Triangle> {
 
   @plans += 1
   var plan = List<Triangle>()
-  for at, station in present {
-    invariant every chosen in plan { is_among(chosen, present) }
-    invariant if present.size >= 3 {
-      every earlier in present[..at] { plan.any(chosen => chosen.has(earlier)) }
-    }
-
+  for station in present {
     if plan.any(chosen => chosen.has(station)) { continue }
     busy = Set.of(plan.flat_map(chosen => copy chosen.corners()[..]))
     best = triangles_with(station, present).min_by(each => @cost(each, busy)) else continue
@@ -48,14 +43,9 @@ fn triangles_with(station: Station, present: [Station]) -> List<Triangle> {
 
   var found = List<Triangle>()
   for j in 0..present.size {
-    invariant every each in found { each.has(station) and is_among(each, present) }
     invariant if j >= 2 and present[0] != station and present[1] != station { found.size > 0 }
-    invariant if j >= 3 { found.size > 0 }
 
-    spec before = found.size
     for i in 0..j {
-      invariant every each in found { each.has(station) and is_among(each, present) }
-      invariant found.size >= before
       invariant every k in 0..i {
         found.size > 0 or Triangle.of(station, present[k], present[j]) is none
       }

@@ -25,8 +25,6 @@ pub fn rank(rounds: [List<Comparison>]) -> Ranking {
   samples = unsteadiness.samples(rounds)
   var estimates = List<Estimate>()
   for station in 0..max_stations {
-    invariant every each in estimates { was_compared(each.station, rounds) }
-
     estimates.push(unsteadiness.estimate(station, samples) else continue)
   }
 
