@@ -41,15 +41,7 @@ fn main() {
 
   Console.line("listening on {options.listen}")
   history = History.new(i128(options.tolerance.micros()) * 1_000_000)
-  var relay = Relay {
-    socket,
-    station_tokens,
-    team_tokens,
-    roster,
-    history,
-    interval: options.interval,
-  }
-
+  var relay = Relay.new(socket, station_tokens, team_tokens, roster, history, options.interval)
   was_told_to_stop = tasks.cancel_when(
     () => {
       relay.serve()

@@ -1,4 +1,6 @@
 // These tests run the real main on a simulated network and clock.
+import sim
+import tasks
 import server/scenarios {
   checkpoint, main_host, run_command, send_sigterm, udp_connect_to, wait, write_bytes,
 }
@@ -62,6 +64,23 @@ test "a station dials in with its token" {
   with_relay(() => {
     expect send("ann", "hello {token("ann")}\n") == "welcome ann\n"
     expect send("stranger", "hello x") == "denied\n"
+  })
+}
+
+test "a flood of wrong tokens or of report requests is answered only up to a limit" {
+  with_relay(() => {
+    (line, limit) = each(("hello x", 100), ("report {token("tess")}", 200))
+
+    // A scene's steps take time, so the relay is paused to have it meet all the requests at once.
+    sim.set_max_delay(0ms)
+    main_host().pause(5s)
+    replies = tasks.map_index(limit + 50, i => {
+      udp_connect_to("caller-{i}", 8090)
+      send("caller-{i}", line, 8s)
+    })
+
+    expect replies.count(reply => reply != "") == limit
+    dial_in(["ann"])
   })
 }
 

@@ -1,6 +1,7 @@
 // The relay's one loop, which owns the socket and all of the state.
 import clock
 import net
+import rate_limit { Bucket, BucketLimit }
 import sockets { Datagrams }
 import tasks
 import server/auth
@@ -14,17 +15,36 @@ import ./round { ExchangeId, Round }
 import ./schedule { Schedule }
 import ./station { Station }
 
+// Sending costs more than receiving, so answering all of a flood would starve the exchanges.
+const denial_limit = BucketLimit { n: 100, per: 1s, burst: 100 }
+const page_limit = BucketLimit { n: 200, per: 1s, burst: 200 }
+
 pub type Interval = Duration where 10ms <= it <= 24h, "must be from 10ms to 24h"
 
-pub data Relay {
+pub type Relay {
   socket: net.Socket,
   station_tokens: config.Tokens,
   team_tokens: config.Tokens,
   roster: Roster,
   history: History,
   interval: Interval,
+  denials: Bucket,
+  pages: Bucket,
   schedule: Schedule = Schedule.new(),
   round: Round = Round.empty(),
+}
+
+pub fn Relay.new(
+  take socket: net.Socket,
+  take station_tokens: config.Tokens,
+  take team_tokens: config.Tokens,
+  take roster: Roster,
+  take history: History,
+  interval: Interval,
+) -> Relay {
+  denials = Bucket.full(denial_limit, Clock.monotonic())
+  pages = Bucket.full(page_limit, Clock.monotonic())
+  Relay { socket, station_tokens, team_tokens, roster, history, interval, denials, pages }
 }
 
 // Returns when it's canceled, or the socket fails. The socket has to have :timestamps on.
@@ -130,6 +150,7 @@ fn Relay.tell(self, station: Station, line: Str) {
 
 fn Relay.send_report(edit self, sender: net.Peer, token: Str, page: Size) {
   if token_owner(sender, token, @team_tokens) is none { return @deny(sender) }
+  if @pages.try_take(page_limit, Clock.monotonic()) is not :allowed { return }
   text = @history.report_page(page, @roster, Clock.monotonic())
   @send(sender, text.trim_end())
 }
@@ -145,7 +166,9 @@ fn token_owner(sender: net.Peer, token: Str, tokens: config.Tokens) -> Text? {
 
 // This is all that a stranger can get. It's no longer than the shortest request, so forging a
 // sender's address gains nothing for a flood.
-fn Relay.deny(self, sender: net.Peer) { @send(sender, "denied") }
+fn Relay.deny(edit self, sender: net.Peer) {
+  if @denials.try_take(denial_limit, Clock.monotonic()) is :allowed { @send(sender, "denied") }
+}
 
 // A datagram that can't be sent is like one that the network loses, which the protocol allows for.
 fn Relay.send(self, to: net.Peer, line: Str) { _ = Udp.reply(@socket, to, "{line}\n") }
