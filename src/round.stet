@@ -93,5 +93,9 @@ pub fn Round.abandon(edit self, station: Station) {
 }
 
 pub fn Round.comparisons(self) -> List<Comparison> {
+  claim every closed in result {
+    any attempt in @attempts { attempt.comparison() == closed }
+  }
+
   @attempts.filter_map(attempt => attempt.comparison())
 }
