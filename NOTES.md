@@ -18,3 +18,17 @@
 4. My clock isn't singled out unless it was compared with two others, and they with each other.
 5. An estimate that comes out negative is reported as unresolved, and never as a number.
 6. A link is reported only if offsets failed to add up around a loop that it's part of.
+
+## Other rules
+- A plan of triangles lasts eight rounds, and a newcomer waits for the next. If the stations don't
+  divide by three, one or two are in a second triangle.
+- When a station becomes absent, its triangles stop, and its partners wait for the next plan.
+- A station has one address, and an address has one station. The latest `hello` wins, and a station
+  that moves loses its unfinished exchanges.
+- A station that has left stays in the ranking, as absent, until its samples are too old.
+- A negative estimate blocks a verdict just as a positive one of the same size would.
+- A single jump can put a clock first in the ranking, but isn't enough for a verdict.
+- A loop that failed is reported until it passes again, or its rounds are too old.
+- A loop's three offsets are summed as they were measured, with no allowance for how far the clocks
+  drifted between its exchanges.
+- If the relay's own date is changed while a datagram is queued, that one hold is mistimed.
