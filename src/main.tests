@@ -150,6 +150,30 @@ test "a station that moves can't finish an exchange from either address, and joi
   })
 }
 
+test "an address that dials in as a second station is no longer the first" {
+  with_relay(() => {
+    dial_in(["ann", "bob"])
+    expect send("ann", "hello {token("cy")}") == "welcome cy\n"
+
+    // There are only two clocks, so nobody is paired until ann comes back with a third.
+    expect send("bob", "", 11s) == "" and receive("ann") == ""
+    expect send("stranger", "report {token("tess")}").contains("ann unmeasured samples=0 absent")
+    expect send("stranger", "hello {token("ann")}") == "welcome ann\n"
+    _ = await_start("stranger", "bob")
+    _ = await_start("ann", "ann")
+  })
+}
+
+test "one address can't play both ends of an exchange" {
+  with_relay(() => {
+    id = start_triangle()
+    _ = send("ann", "probe {id} 0")
+    expect receive("bob") == "probe {id} 0\n"
+    expect send("ann", "hello {token("bob")}") == "welcome bob\n"
+    for line in ["echo {id} 0 0", "done {id} 0"] { expect send("ann", line) == "" }
+  })
+}
+
 test "saying hello again doesn't disturb an exchange" {
   with_relay(() => {
     id = start_triangle()

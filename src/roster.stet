@@ -8,6 +8,10 @@ type Visit { address: net.Peer, heard: MonotonicTime }
 
 pub type Roster { names: List<Name>, visits: Map<Station, Visit> = Map() }
   where names.size <= max_stations
+  // No address is two stations, so one clock can't be two corners of a triangle.
+  claim every one, visit in @visits {
+    every other, other_visit in @visits { one == other or visit.address != other_visit.address }
+  }
 
 pub type BadRoster = too_many | bad_name
 
@@ -29,6 +33,9 @@ pub fn Roster.new(names: [Text]) -> Roster fails BadRoster {
 }
 
 pub fn Roster.find(self, name: Str) -> Station? {
+  claim (result is not none) == @names.any(each => each == name)
+  claim if result is some(station) { station < @names.size and @names[station] == name }
+
   Station.of(try @names.find_where(each => each == name))
 }
 
@@ -40,6 +47,14 @@ pub fn Roster.name(self, station: Station) -> read Name {
 
 // A station has one address, and an address has one station, so the latest to dial in wins.
 pub fn Roster.dial_in(edit self, station: Station, address: net.Peer, now: MonotonicTime) {
+  claim @names == old @names
+  claim @visits.get(station) == Visit { address, heard: now }
+  claim every other: Station {
+    other == station
+      or @visits.get(other)
+        == if (old self).address(other) == address { none } else { (old @visits).get(other) }
+  }
+
   @visits.retain((_, visit) => visit.address != address)
   @visits[station] = Visit { address, heard: now }
 }
@@ -47,6 +62,8 @@ pub fn Roster.dial_in(edit self, station: Station, address: net.Peer, now: Monot
 pub fn Roster.address(self, station: Station) -> net.Peer? { @visits.get(station)?.address }
 
 pub fn Roster.station_at(self, address: net.Peer) -> Station? {
+  claim every station: Station { (result == station) == (@address(station) == address) }
+
   for station, visit in @visits {
     if visit.address == address { return station }
   }
@@ -57,10 +74,14 @@ pub fn Roster.station_at(self, address: net.Peer) -> Station? {
 // Returns the stations that have said hello lately, in order.
 pub fn Roster.present(self, now: MonotonicTime) -> List<Station> {
   claim is_rising(result)
+  claim every station: Station { result.has(station) == @was_heard_lately(station, now) }
 
   var present = List<Station>()
   for station in 0..@names.size {
     invariant is_rising(present) and every earlier in present { earlier < station }
+    invariant every each: Station {
+      present.has(each) == (each < station and @was_heard_lately(each, now))
+    }
 
     if @visits.get(station) is some(visit) and now - visit.heard <= silence_limit {
       present.push(station)
@@ -68,4 +89,8 @@ pub fn Roster.present(self, now: MonotonicTime) -> List<Station> {
   }
 
   present
+}
+
+spec fn Roster.was_heard_lately(self, station: Station, now: MonotonicTime) -> Bool {
+  station < @names.size and @visits.get(station) is some(visit) and now - visit.heard <= 30s
 }
