@@ -36,6 +36,10 @@ pub fn measure(probe: Probe, echo: Echo, t4: Stamp) -> Reading? {
     2 * reading.offset == 1000 * (there - back) and reading.delay == 1000 * (there + back)
   }
 
+  claim if result is some(reading) {
+    0 <= probe.hold.left + echo.hold.arrived - 2 * reading.at <= 1
+  }
+
   outward = transit_ns(probe.t1, echo.t2, probe.hold)
   homeward = transit_ns(echo.t3, t4, echo.hold)
   if echo.t3 < echo.t2 or outward + homeward < 0 { return none }
@@ -93,28 +97,7 @@ pub fn Exchange.new(opener: Station, responder: Station) -> Exchange {
 
 // Takes each datagram once, in order, and only from the station whose turn it is.
 pub fn Exchange.accept(edit self, from: Station, stamps: Stamps, hold: Hold) -> Outcome {
-  claim @opener == old @opener and @responder == old @responder
-  claim if result is :ignored { @stage == old @stage }
-  claim match stamps {
-    :probe(t1) => if from == @opener and old @stage is :awaiting_probe {
-      @stage == :awaiting_echo(Probe { t1, hold }) and result == :pass_to(@responder)
-    } else {
-      result is :ignored
-    }
-    :echo(t2, t3) => if from == @responder and old @stage is :awaiting_echo(probe) {
-      @stage == :awaiting_done(probe, Echo { t2, t3, hold }) and result == :pass_to(@opener)
-    } else {
-      result is :ignored
-    }
-    :done(t4) => if from == @opener and old @stage is :awaiting_done(probe, echo) {
-      match measure(probe, echo, t4) {
-        some(reading) => @stage == :complete(reading) and result == :measured(reading)
-        none => @stage is :abandoned and result is :impossible
-      }
-    } else {
-      result is :ignored
-    }
-  }
+  claim is_step(old self, from, stamps, hold, self, result)
 
   match (@stage, stamps) {
     (:awaiting_probe, :probe(t1)) if from == @opener => {
@@ -138,6 +121,30 @@ pub fn Exchange.accept(edit self, from: Station, stamps: Stamps, hold: Hold) -> 
   }
 }
 
+// Whether a datagram rightly takes an exchange from `before` to `after`, with this outcome.
+pub spec fn is_step(
+  before: Exchange,
+  from: Station,
+  stamps: Stamps,
+  hold: Hold,
+  after: Exchange,
+  outcome: Outcome,
+) -> Bool {
+  Exchange { opener, responder, stage } = before
+  if after.opener != opener or after.responder != responder { return false }
+  match (stage, stamps) {
+    (:awaiting_probe, :probe(t1)) if from == opener =>
+      after.stage == :awaiting_echo(Probe { t1, hold }) and outcome == :pass_to(responder)
+    (:awaiting_echo(probe), :echo(t2, t3)) if from == responder =>
+      after.stage == :awaiting_done(probe, Echo { t2, t3, hold }) and outcome == :pass_to(opener)
+    (:awaiting_done(probe, echo), :done(t4)) if from == opener => match measure(probe, echo, t4) {
+      some(reading) => after.stage == :complete(reading) and outcome == :measured(reading)
+      none => after.stage is :abandoned and outcome is :impossible
+    }
+    else => after.stage == stage and outcome is :ignored
+  }
+}
+
 pub fn Exchange.reading(self) -> Reading? {
   if @stage is :complete(reading) { reading } else { none }
 }
@@ -145,8 +152,12 @@ pub fn Exchange.reading(self) -> Reading? {
 // Gives up, if the exchange is unfinished and the station is one of its ends.
 pub fn Exchange.abandon(edit self, station: Station) {
   claim @opener == old @opener and @responder == old @responder
-  claim @stage == old @stage or @stage is :abandoned
+  claim @stage == if (old self).depends_on(station) { :abandoned } else { old @stage }
 
   if @stage is :complete(_) { return }
   if station == @opener or station == @responder { @stage = :abandoned }
+}
+
+pub spec fn Exchange.depends_on(self, station: Station) -> Bool {
+  @stage is not :complete(_) and [@opener, @responder].has(station)
 }

@@ -51,14 +51,57 @@ fn Attempt.comparison(self) -> Comparison? {
 pub type Round { attempts: List<Attempt>, deadline: Int }
 
 pub fn Round.new(plan: [Triangle], deadline: Int, new_id: fn() -> ExchangeId) -> Round {
+  // A round has just the planned triangles, and begins with no stamps.
+  claim result.deadline == deadline
+  claim result.attempts.map(attempt => attempt.triangle) == plan
+  claim every attempt in result.attempts {
+    every side in attempt.sides { side.exchange.stage is :awaiting_probe }
+  }
+
   Round { attempts: plan.map(triangle => Attempt.new(triangle, new_id)), deadline }
 }
 
 pub fn Round.empty() -> Round { Round { attempts: [], deadline: 0 } }
 
-pub fn Round.sides(self) -> List<Side> { @attempts.flat_map(attempt => copy attempt.sides[..]) }
+pub fn Round.sides(self) -> List<Side> {
+  claim every side: Side {
+    result.has(side) == @attempts.any(attempt => attempt.sides.has(side))
+  }
+
+  @attempts.flat_map(attempt => copy attempt.sides[..])
+}
+
+// Whether this is the side that the id names. If two ever drew the same id, the first has it.
+spec fn Round.is_named(self, i: Int, at: Int, id: ExchangeId) -> Bool {
+  0 <= i < @attempts.size
+    and 0 <= at < 3
+    and @attempts[i].sides[at].id == id
+    and (every earlier in 0..at { @attempts[i].sides[earlier].id != id })
+    and every earlier in 0..i { not @attempts[earlier].has_id(id) }
+}
+
+spec fn Attempt.has_id(self, id: ExchangeId) -> Bool {
+  @sides[0].id == id or @sides[1].id == id or @sides[2].id == id
+}
+
+// Whether two rounds differ only in how far their exchanges have got.
+spec fn Round.has_plan_of(self, other: Round) -> Bool {
+  @deadline == other.deadline
+    and @attempts.size == other.attempts.size
+    and every i, attempt in @attempts {
+      attempt.triangle == other.attempts[i].triangle
+        and every at in 0..3 { attempt.sides[at].id == other.attempts[i].sides[at].id }
+    }
+}
 
 pub fn Round.find(self, id: ExchangeId) -> Exchange? {
+  claim (result is not none) == @attempts.any(attempt => attempt.has_id(id))
+  claim every i, attempt in @attempts {
+    every at, side in attempt.sides {
+      if @is_named(i, at, id) { result == side.exchange }
+    }
+  }
+
   for attempt in @attempts {
     for side in attempt.sides {
       if side.id == id { return side.exchange }
@@ -75,6 +118,27 @@ pub fn Round.accept(
   stamps: Stamps,
   hold: Hold,
 ) -> Outcome {
+  spec before = old self
+  spec is_in_time = hold.arrived <= before.deadline
+  claim @has_plan_of(before)
+
+  // A datagram that's late, or has no id of this round, is ignored.
+  claim if not is_in_time or not before.attempts.any(attempt => attempt.has_id(id)) {
+    result is :ignored
+  }
+
+  // Any other goes to the one exchange that has its id. No other exchange ever changes.
+  claim every i, attempt in before.attempts {
+    every at, side in attempt.sides {
+      now = @attempts[i].sides[at].exchange
+      if is_in_time and before.is_named(i, at, id) {
+        exchange.is_step(side.exchange, from, stamps, hold, now, result)
+      } else {
+        now == side.exchange
+      }
+    }
+  }
+
   if hold.arrived > @deadline { return :ignored }
   for edit attempt in @attempts {
     for at in 0..3 {
@@ -87,6 +151,14 @@ pub fn Round.accept(
 
 // Gives up the station's unfinished exchanges.
 pub fn Round.abandon(edit self, station: Station) {
+  claim @has_plan_of(old self)
+  claim every i, attempt in old @attempts {
+    every at, side in attempt.sides {
+      @attempts[i].sides[at].exchange.stage
+        == if side.exchange.depends_on(station) { :abandoned } else { side.exchange.stage }
+    }
+  }
+
   for edit attempt in @attempts {
     for at in 0..3 { attempt.sides[at].exchange.abandon(station) }
   }
@@ -96,6 +168,13 @@ pub fn Round.comparisons(self) -> List<Comparison> {
   claim every closed in result {
     any attempt in @attempts { attempt.comparison() == closed }
   }
+
+  // No triangle that closed is left out, or counted twice.
+  claim every attempt in @attempts {
+    if attempt.comparison() is some(closed) { result.has(closed) }
+  }
+
+  claim result.size == @attempts.count(attempt => attempt.comparison() is not none)
 
   @attempts.filter_map(attempt => attempt.comparison())
 }
