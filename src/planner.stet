@@ -15,9 +15,7 @@ pub fn Planner.new() -> Planner { Planner {} }
 pub fn Planner.plan(edit self, present: [Station]) -> List<Triangle> {
   require is_rising(present)
   claim every chosen in result { is_among(chosen, present) }
-  claim if present.size >= 3 {
-    every station in present { result.any(chosen => chosen.has(station)) }
-  }
+  claim if present.size >= 3 { covers(result, present) }
 
   @plans += 1
   var plan = List<Triangle>()
@@ -32,8 +30,12 @@ pub fn Planner.plan(edit self, present: [Station]) -> List<Triangle> {
   plan
 }
 
-spec fn is_among(chosen: Triangle, stations: [Station]) -> Bool {
+pub spec fn is_among(chosen: Triangle, stations: [Station]) -> Bool {
   stations.has(chosen.a) and stations.has(chosen.b) and stations.has(chosen.c)
+}
+
+pub spec fn covers(plan: [Triangle], stations: [Station]) -> Bool {
+  every station in stations { plan.any(chosen => chosen.has(station)) }
 }
 
 fn triangles_with(station: Station, present: [Station]) -> List<Triangle> {

@@ -1,5 +1,5 @@
 // Decides which triangles each round measures.
-import ./planner { Planner }
+import ./planner { Planner, covers, is_among }
 import ./station { Station, is_rising }
 import ./triangle { Triangle }
 
@@ -7,12 +7,26 @@ import ./triangle { Triangle }
 const rounds_per_plan = 8
 
 pub type Schedule { planner: Planner, plan: List<Triangle> = [], rounds_left: Size = 0 }
+  claim @rounds_left < 8
 
 pub fn Schedule.new() -> Schedule { Schedule { planner: Planner.new() } }
 
 // A newcomer waits for the next plan, so that one that comes and goes can't keep breaking this one.
 pub fn Schedule.next_round(edit self, present: [Station]) -> List<Triangle> {
   require is_rising(present)
+  spec surviving = (old @plan).filter(chosen => is_among(chosen, present))
+  claim @plan == result
+
+  // Nobody who is absent is paired, and no round is idle if three stations are present.
+  claim every chosen in result { is_among(chosen, present) }
+  claim result.is_empty() == (present.size < 3)
+
+  // A plan is kept for eight rounds, or while any of it can be. A new one leaves nobody out.
+  claim if old @rounds_left > 0 and not surviving.is_empty() {
+    result == surviving and @rounds_left == old @rounds_left - 1
+  } else {
+    @rounds_left == 7 and (present.size < 3 or covers(result, present))
+  }
 
   @plan.retain(kept => kept.corners().all(corner => present.has(corner)))
   if @rounds_left == 0 or @plan.is_empty() {
@@ -22,6 +36,29 @@ pub fn Schedule.next_round(edit self, present: [Station]) -> List<Triangle> {
 
   @rounds_left -= 1
   @plan
+}
+
+// Nothing calls this, which is here for its claim. Whoever else comes and goes, a station that's
+// present with two others for eight rounds in a row is in a triangle in one of them.
+pub fn leaves_nobody_out(
+  edit schedule: Schedule,
+  station: Station,
+  rounds: [List<Station>],
+) -> Bool {
+  proved require rounds.size == 8
+  proved require every present in rounds {
+    is_rising(present) and present.size >= 3 and present.has(station)
+  }
+
+  claim result
+
+  for waited, present in rounds {
+    invariant waited + schedule.rounds_left < 8
+
+    if schedule.next_round(present).any(chosen => chosen.has(station)) { return true }
+  }
+
+  false
 }
 
 test "a plan lasts for eight rounds, and then takes in a newcomer" {
