@@ -19,17 +19,52 @@ pub data Sample { triangle: Triangle, ab: Rate, bc: Rate, ca: Rate }
 // Uses the real times between the readings, so a round that's late doesn't make a fast clock look
 // unsteady. Returns none unless the times are in order.
 fn rate_change(first: Reading, second: Reading, third: Reading) -> Rate? {
+  spec rise_1 = second.offset - first.offset
+  spec span_1 = second.at - first.at
+  spec rise_2 = third.offset - second.offset
+  spec span_2 = third.at - second.at
   claim (result is not none) == (first.at < second.at < third.at)
+
+  // It's rise_2 / span_2 - rise_1 / span_1, but for rounding each rate by under one part. A
+  // picosecond in a microsecond is 10^12 parts.
+  spec exact = 1_000_000_000_000 * (rise_2 * span_1 - rise_1 * span_2)
+  claim if result is some(change) {
+    -2 * span_1 * span_2 < change * span_1 * span_2 - exact < 2 * span_1 * span_2
+  }
+
+  // A clock that's wrong, or steadily fast, shows no change at all, however uneven the rounds.
+  claim if result is some(change) and rise_2 * span_1 == rise_1 * span_2 { change == 0 }
 
   if not (first.at < second.at < third.at) { return none }
   before = (second.offset - first.offset) * 1_000_000_000_000 / (second.at - first.at)
   after = (third.offset - second.offset) * 1_000_000_000_000 / (third.at - second.at)
+  proof quotients_differ(rise_1 * 1_000_000_000_000, span_1, rise_2 * 1_000_000_000_000, span_2)
   after - before
+}
+
+proof fn quotients_differ(a: Int, m: Int, b: Int, n: Int) {
+  require m > 0, n > 0
+  claim -2 * m * n < (b / n - a / m) * m * n - (b * m - a * n) < 2 * m * n
+  claim if b * m == a * n { b / n == a / m }
+
+  prove -m * n < (a - a / m * m) * n < m * n
+  prove -m * n < (b - b / n * n) * m < m * n
+  prove if a >= 0 { 0 <= (a - a / m * m) * n } else { 0 >= (a - a / m * m) * n }
+  prove if b >= 0 { 0 <= (b - b / n * n) * m } else { 0 >= (b - b / n * n) * m }
+  prove if b * m == a * n { (a >= 0) == (b >= 0) }
+  prove if b * m == a * n { -m * n < (b / n - a / m) * (m * n) < m * n }
 }
 
 fn sample(first: Comparison, second: Comparison, third: Comparison) -> Sample? {
   require first.triangle == third.triangle, second.triangle == third.triangle
-  claim if result is some(made) { made.triangle == third.triangle }
+  spec ab = rate_change(first.ab, second.ab, third.ab)
+  spec bc = rate_change(first.bc, second.bc, third.bc)
+  spec ca = rate_change(first.ca, second.ca, third.ca)
+  claim match result {
+    some(made) =>
+      made.triangle == third.triangle and ab == made.ab and bc == made.bc and ca == made.ca
+    none => ab is none or bc is none or ca is none
+  }
 
   Sample {
     triangle: third.triangle,
@@ -42,10 +77,18 @@ fn sample(first: Comparison, second: Comparison, third: Comparison) -> Sample? {
 // Returns a sample for each time that a triangle closed in three rounds in a row.
 pub fn samples(rounds: [List<Comparison>]) -> List<Sample> {
   claim every each in result { has_closed(each.triangle, rounds) }
+  claim result == range_list(2, rounds.size).flat_map(at => samples_ending(rounds, at))
 
   var found = List<Sample>()
   for at in 2..rounds.size {
-    for third in rounds[at] {
+    invariant found == range_list(2, at).flat_map(each => samples_ending(rounds, each))
+
+    spec earlier = found
+    for i, third in rounds[at] {
+      invariant found
+        == earlier
+          + rounds[at][..i].filter_map(each => sample_ending(rounds[at - 2], rounds[at - 1], each))
+
       first = rounds[at - 2].first_where(each => each.triangle == third.triangle) else continue
       second = rounds[at - 1].first_where(each => each.triangle == third.triangle) else continue
       found.push(sample(first, second, third) else continue)
@@ -53,6 +96,20 @@ pub fn samples(rounds: [List<Comparison>]) -> List<Sample> {
   }
 
   found
+}
+
+// The samples whose third round is this one.
+spec fn samples_ending(rounds: [List<Comparison>], at: Int) -> [Sample] {
+  if not (2 <= at < rounds.size) { return [] }
+  rounds[at].filter_map(each => sample_ending(rounds[at - 2], rounds[at - 1], each))
+}
+
+spec fn sample_ending(first: [Comparison], second: [Comparison], third: Comparison) -> Sample? {
+  sample(try closing_of(third.triangle, first), try closing_of(third.triangle, second), third)
+}
+
+spec fn closing_of(triangle: Triangle, round: [Comparison]) -> Comparison? {
+  round[try round.find_where(each => each.triangle == triangle)]
 }
 
 pub spec fn has_closed(triangle: Triangle, rounds: [List<Comparison>]) -> Bool {

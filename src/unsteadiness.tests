@@ -59,6 +59,21 @@ test "a sample needs three rounds in a row, at rising times" {
   expect samples([round_at(0, 0, 0, 0), round_at(1, 0, 0, 0), round_at(1, 0, 0, 0)]).is_empty()
 }
 
+test "a sample follows its own triangle, wherever that is in each round" {
+  other = Triangle { a: 0, b: 1, c: 3 }
+  var rounds = List<List<Comparison>>()
+  for second, ahead in [0, 0, 2] {
+    steady = Comparison { ..round_at(second, 0, 7, 0)[0], triangle: other }
+    rounds.push(round_at(second, 0, ahead, 0))
+    rounds[second].insert(each(0, 1), steady)
+  }
+
+  expect samples(rounds).sorted_by(made => made.triangle.c) == [
+    Sample { triangle: corners, ab: 2_000_000, bc: -2_000_000, ca: 0 },
+    Sample { triangle: other, ab: 0, bc: 0, ca: 0 },
+  ]
+}
+
 test "the largest jump overflows nothing" {
   far = i128(Int.max_value()) * 1000
   rounds = [round_at(0, 0, 0, far), round_at(1, 0, 0, -far), round_at(2, 0, 0, far)]
