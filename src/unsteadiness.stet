@@ -122,6 +122,7 @@ pub spec fn has_closed(triangle: Triangle, rounds: [List<Comparison>]) -> Bool {
 // other away from it, so the sign is flipped.
 fn Sample.share(self, corner: Station) -> Integer {
   require @triangle.has(corner)
+  claim result.value() == @exact_share(corner)
 
   (toward, away) = if corner == @triangle.a {
     (@ca, @ab)
@@ -132,6 +133,14 @@ fn Sample.share(self, corner: Station) -> Integer {
   }
 
   Integer.from_i128(-toward).mul(Integer.from_i128(away))
+}
+
+// A station has no share in a sample of other clocks.
+pub spec fn Sample.exact_share(self, station: Station) -> Int {
+  if station == @triangle.a { return -@ca * @ab }
+  if station == @triangle.b { return -@ab * @bc }
+  if station == @triangle.c { return -@bc * @ca }
+  0
 }
 
 // Where the loop adds up, a share is just what the usual three-cornered hat gives.
@@ -170,12 +179,16 @@ pub data Estimate {
 // Returns none if the station is in no sample.
 pub fn estimate(station: Station, all: [Sample]) -> Estimate? {
   claim (result is not none) == all.any(each => each.triangle.has(station))
-  claim if result is some(made) { made.station == station }
+  claim if result is some(made) { made.station == station and made.is_from(all) }
 
   own = all.filter(each => each.triangle.has(station))
   if own.is_empty() { return none }
   var total = Integer.from_int(0), squares = Integer.from_int(0)
-  for each in own {
+  for at, each in own {
+    invariant total.value() == own[..at].sum(done => done.exact_share(station))
+    invariant squares.value()
+      == own[..at].sum(done => done.exact_share(station) * done.exact_share(station))
+
     share = each.share(station)
     total = total.add(share)
     squares = squares.add(share.mul(share))
@@ -184,9 +197,20 @@ pub fn estimate(station: Station, all: [Sample]) -> Estimate? {
   Estimate { station, samples: own.size, total, squares }
 }
 
+// Whether the estimate counts each of its station's samples once, and nothing else.
+pub spec fn Estimate.is_from(self, all: [Sample]) -> Bool {
+  @samples == all.count(each => each.triangle.has(@station))
+    and @total.value() == all.sum(each => each.exact_share(@station))
+    and @squares.value() == all.sum(each => each.exact_share(@station) * each.exact_share(@station))
+}
+
+// Half the mean of the shares, rounded down.
+pub spec fn Estimate.exact_variance(self) -> Int { @total.value().floor_div(2 * @samples) }
+
 // The Allan variance, in parts per 10^36. It's rounded down, so it's negative if the total is.
 pub fn Estimate.variance(self) -> Integer {
   claim (result.value() < 0) == (@total.value() < 0)
+  claim result.value() == @exact_variance()
 
   division = @total.div_rem_floor(Integer.from_int(2 * @samples)) else panic("samples isn't 0")
   division.quotient
@@ -196,6 +220,7 @@ pub fn Estimate.variance(self) -> Integer {
 // estimate gives none, and not a zero that would pass for a perfect clock.
 pub fn Estimate.deviation(self) -> big.Nat? {
   claim (result is none) == (@total.value() < 0)
+  claim if result is some(root) { root == @variance().magnitude.sqrt() }
 
   variance = @variance()
   if variance.negative { none } else { variance.magnitude.sqrt() }
