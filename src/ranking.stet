@@ -1,7 +1,7 @@
 // Puts the clocks in order, and decides whether one of them stands out.
 import ./round { Comparison }
 import ./station { Station, max_stations }
-import ./unsteadiness { Estimate }
+import ./unsteadiness { Estimate, Sample }
 
 // To be singled out, a clock has to be this many times as unsteady as any other,
 const lead = 3
@@ -13,6 +13,8 @@ const certainty = 4
 pub data Ranking { estimates: List<Estimate>, wandering: Station? }
 
 pub fn rank(rounds: [List<Comparison>]) -> Ranking {
+  spec all = unsteadiness.samples(rounds)
+
   // No clock is ranked or singled out unless it was in a triangle that closed.
   claim every each in result.estimates { was_compared(each.station, rounds) }
   claim if result.wandering is some(station) { was_compared(station, rounds) }
@@ -22,15 +24,51 @@ pub fn rank(rounds: [List<Comparison>]) -> Ranking {
     any each in result.estimates { each.station == station and each.total.value() > 0 }
   }
 
+  // Each clock that has a sample is ranked once, by its own samples, with the least steady first.
+  claim every each in result.estimates { each.is_from(all) }
+  claim every station: Station {
+    result.estimates.any(each => each.station == station)
+      == all.any(each => each.triangle.has(station))
+  }
+
+  claim is_ranked(result.estimates)
+
+  // The verdict names a clock just when that clock stands out.
+  claim every each in result.estimates {
+    (result.wandering == each.station) == stands_out(each, result.estimates)
+  }
+
   samples = unsteadiness.samples(rounds)
   var estimates = List<Estimate>()
   for station in 0..max_stations {
+    invariant every each in estimates { each.station < station and each.is_from(samples) }
+    invariant every j in 0..estimates.size {
+      every i in 0..j { estimates[i].station != estimates[j].station }
+    }
+
+    invariant every done: Station {
+      if done < station and samples.any(each => each.triangle.has(done)) {
+        estimates.any(each => each.station == done)
+      }
+    }
+
     estimates.push(unsteadiness.estimate(station, samples) else continue)
   }
 
-  estimates.sort_with((x, y) => x.variance().compare(y.variance()) > 0)
-  wandering = singled_out(estimates)
-  Ranking { estimates, wandering }
+  ranked = least_steady_first(estimates)
+  wandering = singled_out(ranked)
+  Ranking { estimates: ranked, wandering }
+}
+
+fn least_steady_first(estimates: [Estimate]) -> List<Estimate> {
+  claim is_permutation(result, estimates)
+  claim every j in 0..result.size {
+    every i in 0..j { result[i].exact_variance() >= result[j].exact_variance() }
+  }
+
+  var keyed = estimates.map(each => (each.variance(), each))
+  keyed.sort_with((x, y) => x.0.compare(y.0) > 0)
+  keyed.map(((_, each)) => each)
 }
 
 pub spec fn was_compared(station: Station, rounds: [List<Comparison>]) -> Bool {
@@ -39,7 +77,28 @@ pub spec fn was_compared(station: Station, rounds: [List<Comparison>]) -> Bool {
   }
 }
 
+pub spec fn is_ranked(estimates: [Estimate]) -> Bool {
+  every j in 0..estimates.size {
+    every i in 0..j {
+      estimates[i].station != estimates[j].station
+        and estimates[i].exact_variance() >= estimates[j].exact_variance()
+    }
+  }
+}
+
+// Four standard errors and three times the deviation, both squared. Another clock's estimate has to
+// be beaten whichever its sign is.
+pub spec fn stands_out(clock: Estimate, all: [Estimate]) -> Bool {
+  total = clock.total.value()
+  total > 0 and total * total > 16 * clock.squares.value() and every other in all {
+    other.station == clock.station
+      or -clock.exact_variance() < 9 * other.exact_variance() < clock.exact_variance()
+  }
+}
+
 fn singled_out(ranked: [Estimate]) -> Station? {
+  proved require is_ranked(ranked)
+  claim every each in ranked { (result == each.station) == stands_out(each, ranked) }
   claim if result is some(station) {
     ranked.size > 0 and ranked[0].station == station and ranked[0].total.value() > 0
   }

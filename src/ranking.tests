@@ -1,3 +1,4 @@
+import big { Integer }
 import random
 import ./laboratory { Laboratory }
 
@@ -28,6 +29,37 @@ test "nobody is singled out among perfect clocks, or on the first few samples" {
   expect rank_after(100, [0.0, 0.0, 0.0]).wandering is none
   early = rank_after(18, [0.0, 1e6, 0.0])
   expect early.estimates[0].station == 1 and early.wandering is none
+}
+
+// A station's estimate, with this variance and no spread.
+fn certain(station: Station, variance: Int) -> Estimate {
+  total = Integer.from_int(200 * variance)
+  Estimate { station, samples: 100, total, squares: Integer.from_int(400 * variance * variance) }
+}
+
+test "a negative estimate blocks a verdict just as a positive one of the same size would" {
+  sign = each(1, -1)
+  others =
+    [certain(1, 0), certain(2, sign * 100)].sorted_by(other => -(other.total.to_int() else 0))
+  expect singled_out([certain(0, 900)] + others) is none
+  expect singled_out([certain(0, 901)] + others) == 0
+}
+
+test "bad links that make one estimate very negative don't get another clock singled out" {
+  var lab = Laboratory { rng: random.new(0), jitter: [0.0, 0.0, 0.0] }
+  lab.run(200)
+
+  // These swings give clocks 0, 1 and 2 estimates in the ratio of 40 to 2 to -20.
+  for at, edit round in lab.rounds {
+    swing = i128(at % 2) * 1000
+    round[0].ab.offset += 2 * swing
+    round[0].bc.offset -= swing
+    round[0].ca.offset -= 20 * swing
+  }
+
+  ranking = rank(lab.rounds)
+  expect ranking.estimates.map(each => each.total.sign()) == [1, 1, -1]
+  expect ranking.wandering is none
 }
 
 test "equal clocks aren't singled out by chance" {
