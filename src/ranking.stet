@@ -111,6 +111,42 @@ fn singled_out(ranked: [Estimate]) -> Station? {
   }
 }
 
+// However wild they are, sixteen samples can't get a clock singled out if its others show nothing.
+pub proof fn a_few_samples_are_not_enough(clock: Estimate, ranked: [Estimate], all: [Sample]) {
+  require clock.is_from(all), stands_out(clock, ranked)
+  claim all.count(each => each.exact_share(clock.station) != 0) > 16
+
+  cauchy_schwarz(all, clock.station)
+}
+
+proof fn cauchy_schwarz(all: [Sample], station: Station) {
+  spec total = all.sum(each => each.exact_share(station))
+  spec squares = all.sum(each => each.exact_share(station) * each.exact_share(station))
+  claim squares >= 0
+  claim total * total <= all.count(each => each.exact_share(station) != 0) * squares
+
+  if all.last() is some(last) {
+    earlier = all[..all.size - 1]
+    cauchy_schwarz(earlier, station)
+    one_more_term(
+      earlier.sum(each => each.exact_share(station)),
+      earlier.sum(each => each.exact_share(station) * each.exact_share(station)),
+      earlier.count(each => each.exact_share(station) != 0),
+      last.exact_share(station),
+    )
+  }
+}
+
+proof fn one_more_term(total: Int, squares: Int, count: Int, x: Int) {
+  require count >= 0, squares >= 0, total * total <= count * squares
+  claim (total + x) * (total + x) <= (count + 1) * (squares + x * x)
+
+  prove (total - count * x) * (total - count * x) >= 0
+  prove count * (squares + count * x * x - 2 * total * x) >= 0
+  prove if count == 0 { total == 0 }
+  prove squares + count * x * x - 2 * total * x >= 0
+}
+
 // With few samples or noisy links, one estimate is often well above the rest by chance.
 fn is_certain(estimate: Estimate) -> Bool {
   claim if result { estimate.total.value() > 0 }

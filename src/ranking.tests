@@ -86,3 +86,19 @@ test "one wild reading of a link isn't blamed on a clock" {
   lab.rounds[each(50..58)][0].ab.offset += 1_000_000_000
   expect rank(lab.rounds).wandering is none
 }
+
+test "a single jump puts a clock first, but gets no verdict" {
+  count = each(3, 4, 5)
+  var lab = Laboratory { rng: random.new(0), jitter: List.filled(count, each(0.0, 1e3)) }
+  lab.run(100)
+  for edit round in lab.rounds[each(50..54)..] {
+    for edit closed in round {
+      if closed.triangle.a != 0 { continue }
+      closed.ab.offset -= 1_000_000_000
+      closed.ca.offset += 1_000_000_000
+    }
+  }
+
+  ranking = rank(lab.rounds)
+  expect ranking.estimates[0].station == 0 and ranking.wandering is none
+}
