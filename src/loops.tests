@@ -65,3 +65,14 @@ test "with a fourth clock, the one bad link comes first, and alone passes in no 
   expect found[0] == BadLink { link: Link { low, high }, failed: 2, passed: 0, largest_miss: 50 }
   expect found[1..].map(bad => (bad.failed, bad.passed)) == [(1, 1); 4]
 }
+
+test "a link that passes in no loop comes before one that fails in more, and passes in one" {
+  // Link 0-1 fails with 2 and with 3, and passes with 4. The others are in one loop each.
+  round = [(2, 99), (3, 99), (4, 0)].map(((c, sum)) => Comparison {
+    ..rounds_with([sum])[0][0],
+    triangle: Triangle { a: 0, b: 1, c },
+  })
+
+  expect bad_links(List.filled(3, round), 10).map(bad => (bad.link.low, bad.link.high, bad.failed))
+    == [(0, 2, 1), (0, 3, 1), (1, 2, 1), (1, 3, 1), (0, 1, 2)]
+}
