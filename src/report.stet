@@ -29,6 +29,36 @@ pub fn Report.page(self, number: Size) -> Text {
 }
 
 pub fn lines(roster: Roster, present: [Station], clocks: Ranking, links: [BadLink]) -> List<Text> {
+  spec ranked = clocks.estimates
+  spec unranked =
+    roster.stations().filter(station => not ranked.any(each => each.station == station))
+
+  // The lines are the verdict, the ranking, the other stations and the bad links, and no more.
+  claim result.size == 1 + ranked.size + unranked.size + links.size
+  claim result[0] == match clocks.wandering {
+    some(station) => "verdict wandering ".bytes + roster.name_of(station)
+    none => "verdict none".bytes
+  }
+
+  claim every i, each in ranked {
+    result[1 + i] == clock_text(roster, present, each.station, deviation_text(each), each.samples)
+  }
+
+  claim every i, station in unranked {
+    result[1 + ranked.size + i] == clock_text(roster, present, station, "unmeasured", 0)
+  }
+
+  claim every i, bad in links {
+    result[1 + ranked.size + unranked.size + i] == link_text(roster, bad)
+  }
+
+  // Whatever else is wrong with a report, a negative estimate isn't shown as a number.
+  claim every i, each in ranked {
+    if each.total.value() < 0 {
+      result[1 + i] == clock_text(roster, present, each.station, "unresolved", each.samples)
+    }
+  }
+
   var all = List<Text>()
   all.push(match clocks.wandering {
     some(station) => "verdict wandering {roster.name(station)}"
@@ -39,17 +69,41 @@ pub fn lines(roster: Roster, present: [Station], clocks: Ranking, links: [BadLin
     all.push(clock_line(roster, present, each.station, deviation_text(each), each.samples))
   }
 
-  for station in roster.stations() {
-    if clocks.estimates.any(each => each.station == station) { continue }
-    all.push(clock_line(roster, present, station, "unmeasured", 0))
-  }
-
-  for bad in links {
-    ends = "{roster.name(bad.link.low)} {roster.name(bad.link.high)}"
-    all.push("link {ends} failed={bad.failed} passed={bad.passed} miss_ps={bad.largest_miss}")
-  }
-
+  unmeasured =
+    roster.stations().filter(station => not clocks.estimates.any(each => each.station == station))
+  all.append(unmeasured.map(station => clock_line(roster, present, station, "unmeasured", 0)))
+  all.append(links.map(bad => link_line(roster, bad)))
   all
+}
+
+spec fn clock_text(
+  roster: Roster,
+  present: [Station],
+  station: Station,
+  value: [u8],
+  samples: Int,
+) -> [u8] {
+  "clock ".bytes
+    + roster.name_of(station)
+    + " ".bytes
+    + value
+    + " samples={samples} ".bytes
+    + if present.has(station) { "present".bytes } else { "absent".bytes }
+}
+
+spec fn link_text(roster: Roster, bad: BadLink) -> [u8] {
+  "link ".bytes
+    + roster.name_of(bad.link.low)
+    + " ".bytes
+    + roster.name_of(bad.link.high)
+    + " failed={bad.failed} passed={bad.passed} miss_ps={bad.largest_miss}".bytes
+}
+
+fn link_line(roster: Roster, bad: BadLink) -> Text {
+  claim result == link_text(roster, bad)
+
+  ends = "{roster.name(bad.link.low)} {roster.name(bad.link.high)}"
+  "link {ends} failed={bad.failed} passed={bad.passed} miss_ps={bad.largest_miss}"
 }
 
 fn clock_line(
@@ -59,20 +113,32 @@ fn clock_line(
   value: Str,
   samples: Size,
 ) -> Text {
+  claim result == clock_text(roster, present, station, value, samples)
+
   presence = if present.has(station) { "present" } else { "absent" }
   "clock {roster.name(station)} {value} samples={samples} {presence}"
 }
 
 fn deviation_text(estimate: Estimate) -> Text {
   claim if estimate.total.value() < 0 { result == "unresolved" }
+  claim if estimate.deviation() is some(parts) { result == scientific_text(parts.value()) }
 
   scientific(estimate.deviation() else return "unresolved")
 }
 
 // Writes a number of parts per 10^18 as a plain ratio, by its first three digits.
 fn scientific(parts: big.Nat) -> Text {
+  claim result == scientific_text(parts.value())
+
   if parts.is_zero() { return "0" }
   digits = parts.decimal()
   padded = digits.pad_end(3, '0')
   "{padded[..1]}.{padded[1..3]}e{digits.size - 1 - 18}"
+}
+
+spec fn scientific_text(parts: Int) -> [u8] {
+  if parts <= 0 { return "0".bytes }
+  shown = decimal(parts) + "00".bytes
+  exponent = decimal(parts).size - 19
+  shown[..1] + ".".bytes + shown[1..3] + "e".bytes + signed_decimal(exponent)
 }

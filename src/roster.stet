@@ -39,10 +39,20 @@ pub fn Roster.find(self, name: Str) -> Station? {
   Station.of(try @names.find_where(each => each == name))
 }
 
-pub fn Roster.stations(self) -> List<Station> { List.filled_by(@names.size, i => Station(i)) }
+pub fn Roster.stations(self) -> List<Station> {
+  claim result.size == @names.size and every i, station in result { station == i }
+
+  List.filled_by(@names.size, i => Station(i))
+}
 
 pub fn Roster.name(self, station: Station) -> read Name {
+  claim result == @name_of(station)
+
   @names.get(station) else panic("every station comes from the roster")
+}
+
+pub spec fn Roster.name_of(self, station: Station) -> [u8] {
+  if station < @names.size { @names[station].bytes } else { [] }
 }
 
 // A station has one address, and an address has one station, so the latest to dial in wins.
