@@ -12,8 +12,20 @@ const max_page_size = 1100
 pub type Report { pub readonly round: Int, pages: List<Text> }
 
 pub fn Report.new(round: Int, lines: [Text]) -> Report {
+  // The pages have each line once and in order, and none is too long unless a line is.
+  claim result.round == round
+  claim joined(result.pages) == lines.flat_map(line => "{line}\n".bytes)
+  claim if every line in lines { line.size < 1100 } {
+    every page in result.pages { page.size <= 1100 }
+  }
+
   var pages = List<Text>(), page = ""
-  for line in lines {
+  for at, line in lines {
+    invariant joined(pages) + page.bytes == lines[..at].flat_map(each => "{each}\n".bytes)
+    invariant if every each in lines { each.size < 1100 } {
+      page.size <= 1100 and every each in pages { each.size <= 1100 }
+    }
+
     if page.size + line.size + 1 > max_page_size { pages.push(replace(edit page, "")) }
     page.add("{line}\n")
   }
@@ -22,8 +34,14 @@ pub fn Report.new(round: Int, lines: [Text]) -> Report {
   Report { round, pages }
 }
 
+spec fn joined(pages: [Text]) -> [u8] { pages.flat_map(page => page.bytes) }
+
 // Pages count from 1. One that's past the end has only the heading.
 pub fn Report.page(self, number: Size) -> Text {
+  claim result
+    == "report round={@round} page={number} pages={@pages.size}\n".bytes
+      + if 1 <= number <= @pages.size { @pages[number - 1].bytes } else { [] }
+
   heading = "report round={@round} page={number} pages={@pages.size}\n"
   if @pages.get(number - 1) is some(body) { heading + body } else { heading }
 }
