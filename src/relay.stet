@@ -49,6 +49,13 @@ pub fn Relay.new(
 
 // Returns when it's canceled, or the socket fails. The socket has to have :timestamps on.
 pub fn Relay.serve(edit self) {
+  // The claims below are on the functions that make these calls, so there must be no others.
+  claim never uses Round.accept except [Relay.pass_on]
+  claim never uses Round.new except [Relay.start_round]
+  claim before History.add_round(_, closed) {
+    last Round.comparisons returned found and found == closed
+  }
+
   loop {
     next_round = Clock.monotonic() + @interval
     @start_round()
@@ -60,6 +67,18 @@ pub fn Relay.serve(edit self) {
 // Exchanges get only the first half of a round, so that no two readings of a link are much closer
 // together than the interval. That would magnify the link's noise.
 fn Relay.start_round(edit self) {
+  claim before Schedule.next_round(_, given) {
+    last Roster.present returned present and given == present
+  }
+
+  claim before Round.new(given, deadline, _) {
+    (last Schedule.next_round returned plan and given == plan)
+      and (last Clock.monotonic_micros returned now
+        and deadline == now + (old @interval).micros() / 2)
+  }
+
+  claim Schedule.next_round.calls.size == 1 and Round.new.calls.size == 1
+
   plan = @schedule.next_round(@roster.present(Clock.monotonic()))
   deadline = Clock.monotonic_micros() + @interval.micros() / 2
   @round = Round.new(plan, deadline, () => ExchangeId(clock.random_id(Int.max_value())))
@@ -118,6 +137,32 @@ fn Relay.greet(edit self, sender: net.Peer, token: Str) {
 }
 
 fn Relay.pass_on(edit self, sender: net.Peer, id: ExchangeId, stamps: Stamps, arrived: RelayTime) {
+  // The round gets the stamps as they came, from the station at the sender's address, with a hold
+  // that runs from their arrival until now.
+  claim before Round.accept(_, given_id, from, given, hold) {
+    given_id == id
+      and given == stamps
+      and (old @roster).address(from) == sender
+      and hold.arrived == arrived
+      and (last Clock.monotonic_micros returned now and hold.left == now)
+  }
+
+  // The only offset that's announced is the one that the round measured, between that side's ends.
+  claim before Relay.announce(_, given_id, opener, responder, given) {
+    given_id == id
+      and (last Round.accept returned :measured(reading) and given == reading)
+      and (old @round).find(id) is some(ends)
+      and opener == ends.opener
+      and responder == ends.responder
+  }
+
+  // Nor is any datagram from a station, or any offset, dropped on the way.
+  claim if (old @roster).station_at(sender) is not none and (old @round).find(id) is not none {
+    Round.accept called
+  }
+
+  claim after Round.accept returned :measured(_) { Relay.announce called }
+
   from = @roster.station_at(sender) else return
   ends = @round.find(id) else return
   line = request.stamped_line(id, stamps)
@@ -135,6 +180,18 @@ fn Relay.pass_on(edit self, sender: net.Peer, id: ExchangeId, stamps: Stamps, ar
 
 // Tells each end how far the other is ahead of it.
 fn Relay.announce(self, id: ExchangeId, opener: Station, responder: Station, reading: Reading) {
+  claim before Relay.tell(_, to, line) {
+    if Relay.tell.calls.size == 0 {
+      to == opener
+        and line == offset_text(id, @roster.name_of(responder), reading.offset, reading.delay)
+    } else {
+      to == responder
+        and line == offset_text(id, @roster.name_of(opener), -reading.offset, reading.delay)
+    }
+  }
+
+  claim Relay.tell.calls.size == 2
+
   for (to, other, ahead) in [
     (opener, responder, reading.offset),
     (responder, opener, -reading.offset),
@@ -143,8 +200,15 @@ fn Relay.announce(self, id: ExchangeId, opener: Station, responder: Station, rea
   }
 }
 
+spec fn offset_text(id: ExchangeId, other: [u8], ahead: Int, delay: Int) -> [u8] {
+  "offset {Int(id)} ".bytes + other + " {ahead} {delay}".bytes
+}
+
 // A station has no address once another has dialed in from the same one.
 fn Relay.tell(self, station: Station, line: Str) {
+  claim before Udp.reply(_, to, bytes) { @roster.address(station) == to and bytes == "{line}\n" }
+  claim if @roster.address(station) is not none { Udp.reply called }
+
   @send(@roster.address(station) else return, line)
 }
 
