@@ -213,6 +213,35 @@ test "only the team gets reports, and its tokens don't dial in" {
   })
 }
 
+test "a stranger learns nothing, whoever is present and however close its guess" {
+  with_relay(() => {
+    id = if each(true, false) { start_triangle() } else { "1" }
+    for guess in ["ann", token(""), token("an"), token("anne"), token("tes"), token("TESS")] {
+      for request in ["hello {guess}", "report {guess}", "report {guess} 2"] {
+        expect send("stranger", request) == "denied\n"
+      }
+    }
+
+    for request in ["probe {id} 1", "echo {id} 1 1", "done {id} 1"] {
+      expect send("stranger", request) == ""
+    }
+  })
+}
+
+test "no token is logged, or put in a reply" {
+  with_relay(() => {
+    since = checkpoint()
+    for name in ["ann", "tess", "eve"] {
+      for verb in ["hello", "report"] {
+        reply = send("stranger", "{verb} {token(name)}")
+        expect reply != "" and not reply.contains(token(""))
+      }
+    }
+
+    expect since.was_logged("dialed in") and since.places_reached(token("")).is_empty()
+  })
+}
+
 // Plays an exchange that takes no time, in which the responder is `ahead` by that many nanoseconds.
 fn play(id: Str, opener: Str, responder: Str, ahead: Int) {
   start = 1_000_000_000

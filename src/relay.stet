@@ -51,6 +51,8 @@ pub fn Relay.new(
 pub fn Relay.serve(edit self) {
   // The claims below are on the functions that make these calls, so there must be no others.
   claim never uses Round.accept except [Relay.pass_on]
+  claim never uses Roster.dial_in except [Relay.greet]
+  claim never uses History.report_page except [Relay.send_report]
   claim never uses Round.new except [Relay.start_round]
   claim before History.add_round(_, closed) {
     last Round.comparisons returned found and found == closed
@@ -116,6 +118,13 @@ fn arrival_time(received: sockets.Received) -> RelayTime? {
 
 // Anything that isn't a request gets no reply, so that two servers can't keep each other busy.
 fn Relay.handle(edit self, sender: net.Peer, datagram: [u8], arrived: RelayTime) {
+  // Without a good token or a station's address, the only reply is "denied", so it holds no secret.
+  claim before Udp.reply(_, to, bytes) {
+    token_owner returned some(_)
+      or (old @roster).station_at(sender) is not none
+      or (to == sender and bytes == "denied\n")
+  }
+
   match request.parse(datagram) else return {
     :hello(token) => @greet(sender, token)
     :stamped(id, stamps) => @pass_on(sender, id, stamps, arrived)
@@ -124,6 +133,20 @@ fn Relay.handle(edit self, sender: net.Peer, datagram: [u8], arrived: RelayTime)
 }
 
 fn Relay.greet(edit self, sender: net.Peer, token: Str) {
+  // An address becomes only the station whose token it sent.
+  claim before Roster.dial_in(_, station, address, _) {
+    address == sender and any token_owner(_, given, tokens) returned some(name) {
+      given == token
+        and identical(tokens, old @station_tokens)
+        and name == (old @roster).name_of(station)
+    }
+  }
+
+  // A station that moves first loses its unfinished exchanges.
+  claim before Roster.dial_in(_, station, _, _) {
+    (old @roster).address(station) == sender or Round.abandon(_, station) called
+  }
+
   name = token_owner(sender, token, @station_tokens) else return @deny(sender)
   station = @roster.find(name) else panic("the roster has every name that has a token")
   if @roster.address(station) != sender {
@@ -213,6 +236,15 @@ fn Relay.tell(self, station: Station, line: Str) {
 }
 
 fn Relay.send_report(edit self, sender: net.Peer, token: Str, page: Size) {
+  // A report takes one of the team's tokens, and goes only to whoever sent that.
+  claim before History.report_page(_, _, _, _) {
+    any token_owner(_, given, tokens) returned some(_) {
+      given == token and identical(tokens, old @team_tokens)
+    }
+  }
+
+  claim before Udp.reply(_, to, _) { to == sender }
+
   if token_owner(sender, token, @team_tokens) is none { return @deny(sender) }
   if @pages.try_take(page_limit, Clock.monotonic()) is not :allowed { return }
   text = @history.report_page(page, @roster, Clock.monotonic())
