@@ -1,5 +1,7 @@
 // These tests run the real main on a simulated network and clock.
+import net
 import sim
+import sockets { Datagrams, Received }
 import tasks
 import server/scenarios {
   checkpoint, main_host, run_command, send_sigterm, udp_connect_to, wait, write_bytes,
@@ -13,9 +15,11 @@ fn token(name: Str) -> Text { "the-secret-token-of-{name}" }
 
 fn tokens(owners: [Text]) -> Text { owners.map(name => "{name}:{token(name)}").join(",") }
 
-fn with_relay(scene: fn()) {
+fn with_relay(scene: fn()) { with_program(main, scene) }
+
+fn with_program(program: concurrent fn() -> u8, scene: fn()) {
   scenarios.run(
-    main,
+    program,
     settings: [
       "--listen",
       "127.0.0.1:8090",
@@ -102,6 +106,58 @@ test "an exchange goes through the relay, and both ends learn the offset" {
     expect receive("bob") == "offset {id} ann -299500 201000\n"
     expect receive("cy") == ""
   })
+}
+
+// A scene's kernel stamps a datagram as it's read. This one says that each probe and echo had been
+// in the socket's queue for a while.
+data SlowQueue { probe_wait: Duration, echo_wait: Duration }
+
+SlowQueue is Datagrams {
+  forward open, set_option, get_option, bind, connect, listen, accept, local_address, accept_sender
+  forward set_permissions, join_multicast, leave_multicast, send, send_path, reply_from
+  forward receive_local
+
+  fn receive(self, socket: net.Socket, edit into: List<u8>, limit: Int) -> Datagrams.receive {
+    outcome = Datagrams.receive(socket, edit into, limit)
+    :ok(received) = outcome else return outcome
+    waited = if into.starts_with("probe") {
+      @probe_wait
+    } else if into.starts_with("echo") {
+      @echo_wait
+    } else {
+      0s
+    }
+
+    :ok(Received { ..received, time: Clock.now() - waited })
+  }
+}
+
+fn with_slow_queue(queue: SlowQueue, scene: fn()) {
+  with_program(() => with Datagrams = queue { main() }, scene)
+}
+
+// Plays an exchange in which bob is 300 ns ahead, each way takes 100 ns beside these holds, and
+// expects both ends to be told just that.
+fn expect_true_offset(probe_hold: Duration, echo_hold: Duration) {
+  id = start_triangle()
+  t2 = 1000 + 100 + probe_hold.micros() * 1000 + 300
+  t3 = t2 + 50
+  t4 = t3 + 100 + echo_hold.micros() * 1000 - 300
+  _ = send("ann", "probe {id} 1000")
+  expect receive("bob") == "probe {id} 1000\n"
+  _ = send("bob", "echo {id} {t2} {t3}")
+  expect receive("ann") == "echo {id} {t2} {t3}\n"
+  expect send("ann", "done {id} {t4}") == "offset {id} bob 300000 200000\n"
+  expect receive("bob") == "offset {id} ann -300000 200000\n"
+}
+
+test "the offset is the same, however long the probe and the echo waited in the relay's queue" {
+  queue = SlowQueue { probe_wait: each(0s, 1us, 2.345678s), echo_wait: each(0s, 999us, 1s) }
+  with_slow_queue(queue, () => expect_true_offset(queue.probe_wait, queue.echo_wait))
+}
+
+test "a datagram that's stamped in the future, as when the date is put back, counts as not held" {
+  with_slow_queue(SlowQueue { probe_wait: -1h, echo_wait: 7us }, () => expect_true_offset(0s, 7us))
 }
 
 test "stamps from a stranger, from a third station or sent twice aren't passed on" {

@@ -91,6 +91,12 @@ fn Relay.start_round(edit self) {
 
 // Returns false if there will be no more datagrams.
 fn Relay.handle_until(edit self, end: MonotonicTime) -> Bool {
+  claim before Relay.handle(_, sender, _, arrived) {
+    last arrival_time(received) returned some(time)
+      and arrived == time
+      and sender == received.sender
+  }
+
   loop {
     if tasks.is_canceled() { return false }
     time_left = end - Clock.monotonic()
@@ -112,6 +118,12 @@ fn Relay.handle_until(edit self, end: MonotonicTime) -> Bool {
 // the kernel's stamp. That's on the wall clock. If the date has just been put back, the stamp is in
 // the future and the wait can't be known, so it's left to count as transit.
 fn arrival_time(received: sockets.Received) -> RelayTime? {
+  claim if received.time is some(stamped) {
+    (last Clock.now returned date
+      and (last Clock.monotonic_micros returned now
+        and result == RelayTime.of(now - max(date - stamped, 0s).micros())))
+  }
+
   queued = max(Clock.now() - try received.time, 0s)
   RelayTime.of(Clock.monotonic_micros() - queued.micros())
 }
@@ -123,6 +135,10 @@ fn Relay.handle(edit self, sender: net.Peer, datagram: [u8], arrived: RelayTime)
     token_owner returned some(_)
       or (old @roster).station_at(sender) is not none
       or (to == sender and bytes == "denied\n")
+  }
+
+  claim before Relay.pass_on(_, from, id, stamps, time) {
+    from == sender and time == arrived and request.parse(datagram) == :stamped(id, stamps)
   }
 
   match request.parse(datagram) else return {
