@@ -335,6 +335,38 @@ test "exchanges become a ranking, and a loop that's out by more than the toleran
   })
 }
 
+test "a round in which nothing closes still counts, and breaks a run of three" {
+  with_relay(() => {
+    for is_answered in [true, true, false, true] {
+      dial_in(names[..3])
+      ids = [await_start("ann", "bob"), await_start("bob", "cy"), await_start("cy", "ann")]
+      if not is_answered { continue }
+      for at, id in ids { play(id, names[at], names[(at + 1) % 3], 0) }
+    }
+
+    wait(10s)
+    report = send("stranger", "report {token("tess")}")
+    expect report.starts_with("report round=5 ") and report.count("unmeasured") == 4
+  })
+}
+
+test "each side of each triangle is started, with an id that no other would hit by chance" {
+  with_relay(() => {
+    dial_in(names)
+    wait(10s)
+    var sides = List<Text>(), ids = Set<Int>()
+    for opener in names {
+      while receive(opener).words().list()[..] is ["start", id, responder] {
+        sides.push("{opener}-{responder}")
+        ids.add(id.to_int() else panic("no id"))
+      }
+    }
+
+    expect sides.sorted() == ["ann-bob", "ann-bob", "bob-cy", "bob-di", "cy-ann", "di-ann"]
+    expect ids.size == 6 and ids.all(id => id > 1 << 48)
+  })
+}
+
 test "a roster that can't be used stops the relay from starting" {
   scenarios.run(main, autostart: false, () => {
     roster = tokens(each(["a/b"], ["n".repeat(33)], List.filled_by(65, i => "s{i}")))
