@@ -1,5 +1,8 @@
 // These tests run the real relay and the real client together.
-import server/scenarios { becomes_true, kill, run_command, start, start_command, wait }
+import server/scenarios {
+  becomes_true, checkpoint, kill, run_command, start, start_command, udp_listen_at, wait,
+  write_bytes,
+}
 import ../main as relay
 
 with scenarios
@@ -51,5 +54,43 @@ test "a wrong token, or a relay that's down, is an error" {
     kill()
     unanswered = run_command(command("tess", "report"), program: "client")
     expect unanswered.exit_code == 1 and unanswered.stderr.contains("didn't answer")
+  })
+}
+
+// Starts the client against a relay that the test plays, by `answer`.
+fn with_played_relay(name: Str, rest: Str, scene: fn(scenarios.HostProcess)) {
+  scenarios.run(main, autostart: false, () => {
+    udp_listen_at("relay", 9000)
+    scene(start_command("TOKEN={token(name)} --relay 127.0.0.1:9000 {rest}"))
+  })
+}
+
+// Sends the client a datagram, unless it's empty, and returns its next one.
+fn answer(text: Str) -> Text { write_bytes("relay", text, 200ms).bytes().utf8_lossy() }
+
+test "the pages of two reports are never mixed, and a repeated page is printed once" {
+  with_played_relay("tess", "report", reader => {
+    ask = "report {token("tess")}"
+    expect answer("") == "{ask} 1\n"
+    expect answer("report round=1 page=1 pages=2\nold\n") == "{ask} 2\n"
+    expect answer("report round=2 page=2 pages=2\nsecond\n") == "{ask} 1\n"
+    expect answer("report round=2 page=1 pages=2\nfirst\n") == "{ask} 2\n"
+    expect answer("report round=2 page=1 pages=2\nfirst\n") == ""
+    expect answer("report round=2 page=2 pages=2\nsecond\n") == ""
+    expect reader.wait_for_exit(1s) == 0 and reader.stdout() == "first\nsecond\n"
+  })
+}
+
+test "a station's stamps are the time of day, in nanoseconds" {
+  with_played_relay("ann", "station", _ => {
+    expect answer("") == "hello {token("ann")}\n"
+    (message, verb, count) =
+      each(("start 7 bob", "probe", 1), ("probe 7 1", "echo", 2), ("echo 7 1 2", "done", 1))
+    earliest = checkpoint().at * 1_000_000
+    reply = answer(message)
+    latest = checkpoint().at * 1_000_000
+    words = reply.words().list()
+    expect words[..2] == [verb, "7"] and words.size == 2 + count
+    expect words[2..].all(word => word.to_int() is some(stamp) and earliest <= stamp <= latest)
   })
 }
