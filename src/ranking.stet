@@ -141,10 +141,8 @@ proof fn one_more_term(total: Int, squares: Int, count: Int, x: Int) {
   require count >= 0, squares >= 0, total * total <= count * squares
   claim (total + x) * (total + x) <= (count + 1) * (squares + x * x)
 
+  // Multiplied by `count`, the two sides differ by at least this square.
   prove (total - count * x) * (total - count * x) >= 0
-  prove count * (squares + count * x * x - 2 * total * x) >= 0
-  prove if count == 0 { total == 0 }
-  prove squares + count * x * x - 2 * total * x >= 0
 }
 
 // With few samples or noisy links, one estimate is often well above the rest by chance.

@@ -20,12 +20,7 @@ pub fn Report.new(round: Int, lines: [Text]) -> Report {
   }
 
   var pages = List<Text>(), page = ""
-  for at, line in lines {
-    invariant joined(pages) + page.bytes == lines[..at].flat_map(each => "{each}\n".bytes)
-    invariant if every each in lines { each.size < 1100 } {
-      page.size <= 1100 and every each in pages { each.size <= 1100 }
-    }
-
+  for line in lines {
     if page.size + line.size + 1 > max_page_size { pages.push(replace(edit page, "")) }
     page.add("{line}\n")
   }

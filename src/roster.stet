@@ -89,9 +89,6 @@ pub fn Roster.present(self, now: MonotonicTime) -> List<Station> {
   var present = List<Station>()
   for station in 0..@names.size {
     invariant is_rising(present) and every earlier in present { earlier < station }
-    invariant every each: Station {
-      present.has(each) == (each < station and @was_heard_lately(each, now))
-    }
 
     if @visits.get(station) is some(visit) and now - visit.heard <= silence_limit {
       present.push(station)

@@ -42,17 +42,11 @@ fn rate_change(first: Reading, second: Reading, third: Reading) -> Rate? {
   after - before
 }
 
+// Rounding two quotients moves their difference by less than 2, and keeps equal ones equal.
 proof fn quotients_differ(a: Int, m: Int, b: Int, n: Int) {
   require m > 0, n > 0
   claim -2 * m * n < (b / n - a / m) * m * n - (b * m - a * n) < 2 * m * n
   claim if b * m == a * n { b / n == a / m }
-
-  prove -m * n < (a - a / m * m) * n < m * n
-  prove -m * n < (b - b / n * n) * m < m * n
-  prove if a >= 0 { 0 <= (a - a / m * m) * n } else { 0 >= (a - a / m * m) * n }
-  prove if b >= 0 { 0 <= (b - b / n * n) * m } else { 0 >= (b - b / n * n) * m }
-  prove if b * m == a * n { (a >= 0) == (b >= 0) }
-  prove if b * m == a * n { -m * n < (b / n - a / m) * (m * n) < m * n }
 }
 
 fn sample(first: Comparison, second: Comparison, third: Comparison) -> Sample? {

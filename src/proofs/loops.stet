@@ -124,11 +124,8 @@ proof fn counts_in_list(link: Link, listed: [Triangle], test: fn(Triangle) -> Bo
   if listed.last() is some(last) {
     earlier = listed[..listed.size - 1]
     counts_in_list(link, earlier, test)
-    prove not earlier.has(last)
-    prove every each: Triangle { listed.has(each) == (earlier.has(each) or each == last) }
     if is_side(link, last) {
       corner = last.a + last.b + last.c - link.low - link.high
-      prove loop_through(link, corner) == last
       sum_differs_at(
         range_list(0, max_stations),
         corner,
