@@ -8,24 +8,31 @@
 - **What is unsteadiness?** It's taken to be the Allan deviation over one round, split among the
   clocks by the three-cornered hat, in its covariance form. So a clock that's wrong, or steadily
   fast, isn't unsteady.
+- **Which bad link is the likeliest culprit?** The one that passes in the fewest loops, and only then
+  the one that fails in the most. A sound link can fail through its neighbors, but a bad one can
+  hardly pass.
 - **Must results outlast a restart?** It isn't asked for, so nothing is saved.
 
 ## Rules that must always hold
 1. My offset comes from the four stamps of one complete exchange. Nothing late, repeated or sent by
    anyone else gets into it.
 2. My offset is exact, and doesn't depend on how long the relay held a probe.
-3. The relay only pairs clocks as the sides of a triangle, and leaves no station out.
+3. The relay only pairs clocks as the sides of a triangle, and leaves no station out for eight
+   rounds in a row, while it and two others are present.
 4. My clock isn't singled out unless it was compared with two others, and they with each other.
 5. An estimate that comes out negative is reported as unresolved, and never as a number.
 6. A link is reported only if offsets failed to add up around a loop that it's part of.
+7. One address is never two stations, so one clock can't be two corners of a triangle.
+8. Only the team gets reports. A stranger is told nothing but `denied`.
 
 ## Other rules
 - A plan of triangles lasts eight rounds, and a newcomer waits for the next. If the stations don't
   divide by three, one or two are in a second triangle.
 - When a station becomes absent, its triangles stop, and its partners wait for the next plan.
-- A station has one address, and an address has one station. The latest `hello` wins, and a station
-  that moves loses its unfinished exchanges.
+- A station has one address. The latest `hello` wins, and a station that moves loses its unfinished
+  exchanges. One whose address is taken by another is absent at once.
 - A station that has left stays in the ranking, as absent, until its samples are too old.
+- A report is made at most once a round, so its `present` and `absent` can be up to a round old.
 - A negative estimate blocks a verdict just as a positive one of the same size would.
 - A single jump can put a clock first in the ranking, but isn't enough for a verdict.
 - A loop that failed is reported until it passes again, or its rounds are too old.

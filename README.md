@@ -43,7 +43,7 @@ It covers the last 1,000 rounds, and a restart empties it.
 
 - `verdict wandering NAME` names a clock that's over three times as unsteady as any other, with an estimate over four standard errors above zero. That usually takes about 50 samples. Otherwise it's `verdict none`.
 - `clock NAME VALUE samples=N present` (or `absent`) lines have the least steady first. The value is the clock's own Allan deviation over one interval, by the three-cornered hat in its covariance form. It's `unresolved` if the estimate is negative, which is common for a good clock beside a much worse one. It's `unmeasured` until the clock has a sample, which is a triangle that closed in three rounds in a row.
-- `link NAME NAME failed=N passed=N miss_ps=N` lines list each link of a loop that was out by more than the tolerance in three of its latest five rounds. They count the link's loops that fail and pass, and give the largest miss. The likeliest culprit is first. It takes a fourth station to tell a loop's three links apart.
+- `link NAME NAME failed=N passed=N miss_ps=N` lines list each link of a loop that was out by more than the tolerance in three of its latest five rounds. They count the link's loops that fail and pass, and give the largest miss. The likeliest culprit is first: the link that passes in the fewest loops, then the one that fails in the most, and then by name. It takes a fourth station to tell a loop's three links apart.
 
 If a station's path to the relay is always slower one way, its offsets are out by half the difference. That cancels around every loop, so no report can show it. A passing delay that hits both of a station's exchanges in a round looks just like a change in its clock. With the sample client's software stamps, that's tens of microseconds.
 
@@ -64,19 +64,43 @@ A datagram is one line of words, of at most 512 bytes. Stamps are whole nanoseco
 
 AHEAD is how far the other clock is ahead, and DELAY is the time in transit both ways. Both are in picoseconds, and may not fit in 64 bits. For the opener, AHEAD is `((T2 - T1 - probe's hold) - (T4 - T3 - echo's hold)) / 2`. The relay times each hold to the microsecond, from the kernel's receipt until just before it sends.
 
-Asking for page 1 makes a new report, so start again if a later page has another R. Anything else that's sent gets no reply, and nor do requests beyond 200 pages or 100 denials a second.
+Asking for page 1 makes a new report if a round has ended since the last one, so start again if a later page has another R. Anything else that's sent gets no reply, and nor do requests beyond 200 pages or 100 denials a second.
 
 ## What's proved
-- An offset is exact. Given the holds, it's the true offset plus half the difference between the two ways' transit times, however long the holds were.
-- An exchange takes its probe, echo and last stamp once each, in order and from the right station, and gives an offset only from those.
-- A triangle counts only if all three of its exchanges were complete.
-- With three or more stations present, a new plan puts each of them in a triangle, and nobody else.
-- No clock is ranked or singled out unless it was in such a triangle. One with a negative estimate is never singled out, and its value is written as `unresolved`.
-- Where a loop adds up, a clock's share of one sample is what the three-cornered hat gives. A sample adds nothing to two clocks whose link was steady, whatever the third did.
-- A link is listed only if it was in a loop that was out by more than the tolerance.
+These start from datagrams that have been parsed, and from what the token check, the kernel and the relay's clocks say. They rely on the claims of Stet's own libraries.
+
+**Offsets**
+- An offset is exact. Given the holds, it's the true offset plus half the difference between the two ways' transit times, however long the holds were. A hold runs from the kernel's stamp to the relay's last reading of its clock before it passes the datagram on. How close those are to the truth is only tested.
+- An exchange takes its probe, echo and last stamp once each, in order and from the right station's address, and gives an offset only from those. A datagram changes only the exchange that has its id, and only if it arrived by the deadline, half an interval into the round. That ids don't repeat is left to chance, at 63 random bits each.
+- The offset that was measured is sent to each end that still has an address, with the right sign and name.
+- A triangle counts just when all three of its exchanges were complete.
+
+**Pairing**
+- An address is never two stations, and becomes one only by that station's token. A station that moves first loses its unfinished exchanges.
+- A round has only triangles of stations that are present, and has at least one if three are. A new plan has all of them. A station that's present with two others for eight rounds in a row is in a triangle in one of those rounds. Sending each side's `start` is only tested.
+
+**The ranking**
+- There's one sample for each time that a triangle closed in three rounds in a row, at rising times. It has each link's change of rate, to within 2 parts in 10^18, and that's exactly 0 for clocks that are only wrong or steadily fast.
+- Where a sample's three changes add up to zero, a clock's share is what the three-cornered hat gives. A sample adds nothing to two clocks whose link was steady, whatever the third did.
+- A clock's estimate is half the mean of its shares, rounded down. The square root that makes that a deviation is a library's, which is only tested.
+- Each clock that has a sample is ranked once, with the least steady first. No clock is ranked or singled out unless it was in a triangle that closed.
+- A clock is singled out just when its estimate is positive, over nine times the size of every other, positive or negative, and over four standard errors. A standard error here is measured around zero, so a verdict takes more than 16 samples in which the clock's share isn't 0.
+
+**Links**
+- A link is listed just when one of its loops was out by more than the tolerance in three of the latest five rounds in which it closed. Its counts, its largest miss and the order are as described above. That the first is really the culprit is only tested.
+
+**The report**
+- A new report is made from the latest 1,000 rounds that the history was given. Its lines have the verdict, each clock and each listed link, with the names and numbers that were found. A negative estimate is written as `unresolved`.
+- The pages have each line once and in order. They have at most 1,100 bytes below the heading, unless a single line has more.
+- A report takes one of the team's tokens, and goes only to its sender. A datagram that has no good token, and isn't from a station's address, is answered by `denied` or not at all. That says nothing of how long a reply takes, or of someone who forges a station's address.
+
+**Panics**
 - No index, sum or range check in the relay's own code can fail. That leaves out counters, and four assumptions that are checked at run time and marked by `panic`.
 
-The rest is only tested: tokens and addresses, rate limits, parsing, matching a datagram to its exchange, deadlines, timing the holds, rotating partners, turning offsets into samples and averaging them, the order of the ranking, the verdict's thresholds, that a bad link is found, the report's other text, and the client. The scripts in test/ run the built relay while it's frozen, on a bad network, and with 64 stations and a full history.
+## What's only tested
+Besides the jobs named above: reading the settings, checking a token, keeping tokens out of the log, accepting a good `hello` or `report`, rate limits, parsing, passing probes and echoes on, the `impossible` reply, the pace of the rounds, giving the history every round, rotating partners, how well the verdict tells a wandering clock from chance, that a whole page fits in a datagram, and the client.
+
+The scripts in test/ run the built relay on a bad network, with 64 stations and a full history, and frozen while it holds a datagram. The last checks the real holds to a millisecond.
 
 ## The code
 | In src/ | What it does |
@@ -85,4 +109,5 @@ The rest is only tested: tokens and addresses, rate limits, parsing, matching a 
 | station, triangle, planner, schedule | Choosing the pairs |
 | exchange, round | From stamps to offsets, and from offsets to closed triangles |
 | history, unsteadiness, ranking, loops, report | From closed triangles to the report |
+| loops_spec, proofs/ | The terms of the claims about links, and their proof |
 | client/ | The sample station, and the report's reader |
