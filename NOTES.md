@@ -17,8 +17,8 @@
 1. My offset comes from the four stamps of one complete exchange. Nothing late, repeated or sent by
    anyone else gets into it.
 2. My offset is exact, and doesn't depend on how long the relay held a probe.
-3. The relay only pairs clocks as the sides of a triangle, and leaves no station out for eight
-   rounds in a row, while it and two others are present.
+3. The relay only pairs clocks as the sides of a triangle, and leaves no station out. Each new plan
+   has all who are present, so a station that has two others to meet never misses eight rounds.
 4. My clock isn't singled out unless it was compared with two others, and they with each other.
 5. An estimate that comes out negative is reported as unresolved, and never as a number.
 6. A link is reported only if offsets failed to add up around a loop that it's part of.

@@ -70,7 +70,7 @@ Asking for page 1 makes a new report if a round has ended since the last one, so
 These start from datagrams that have been parsed, and from what the token check, the kernel and the relay's clocks say. They rely on the claims of Stet's own libraries.
 
 **Offsets**
-- An offset is exact. Given the holds, it's the true offset plus half the difference between the two ways' transit times, however long the holds were. A hold runs from the kernel's stamp to the relay's last reading of its clock before it passes the datagram on. How close those are to the truth is only tested.
+- An offset is exact. Given the holds, it's the true offset plus half the difference between the two ways' transit times, however long the holds were. A hold runs from the kernel's stamp to the relay's last reading of its clock before it passes the datagram on. If the date was put back to before that stamp, it runs from when the relay read the datagram. How close those times are to the truth is only tested.
 - An exchange takes its probe, echo and last stamp once each, in order and from the right station's address, and gives an offset only from those. A datagram changes only the exchange that has its id, and only if it arrived by the deadline, half an interval into the round. That ids don't repeat is left to chance, at 63 random bits each.
 - The offset that was measured is sent to each end that still has an address, with the right sign and name.
 - A triangle counts just when all three of its exchanges were complete.
@@ -98,7 +98,7 @@ These start from datagrams that have been parsed, and from what the token check,
 - No index, sum or range check in the relay's own code can fail. That leaves out counters, and four assumptions that are checked at run time and marked by `panic`.
 
 ## What's only tested
-Besides the jobs named above: reading the settings, checking a token, keeping tokens out of the log, accepting a good `hello` or `report`, rate limits, parsing, passing probes and echoes on, the `impossible` reply, the pace of the rounds, giving the history every round, rotating partners, how well the verdict tells a wandering clock from chance, that a whole page fits in a datagram, and the client.
+Besides the jobs named above: reading the settings, checking a token, keeping tokens out of the log, accepting a good `hello` or `report`, rate limits, parsing, passing probes and echoes on, the `impossible` reply, sending the page that was asked for, the pace of the rounds, giving the history every round, rotating partners, how well the verdict tells a wandering clock from chance, that a whole page fits in a datagram, and the client.
 
 The scripts in test/ run the built relay on a bad network, with 64 stations and a full history, and frozen while it holds a datagram. The last checks the real holds to a millisecond.
 

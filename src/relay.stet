@@ -80,6 +80,7 @@ fn Relay.start_round(edit self) {
   }
 
   claim Schedule.next_round.calls.size == 1 and Round.new.calls.size == 1
+  claim last Round.new returned made and @round == made
 
   plan = @schedule.next_round(@roster.present(Clock.monotonic()))
   deadline = Clock.monotonic_micros() + @interval.micros() / 2
