@@ -160,6 +160,62 @@ test "a datagram that's stamped in the future, as when the date is put back, cou
   with_slow_queue(SlowQueue { probe_wait: -1h, echo_wait: 7us }, () => expect_true_offset(0s, 7us))
 }
 
+// A scene's machine answers from whichever address was dialed. This one is like a real machine with
+// many addresses. Each client dials another, and hears only what's sent from that one.
+data ManyAddresses {}
+
+fn dialed_by(client: net.Peer) -> net.Peer {
+  port_bytes = (client.endpoint() else panic("a client has a port")).port.be_bytes()
+  net.fake_sender([10, 1, port_bytes[0], port_bytes[1]], 8090)
+}
+
+ManyAddresses is Datagrams {
+  forward open, set_option, get_option, bind, connect, listen, accept, local_address, accept_sender
+  forward set_permissions, join_multicast, leave_multicast, send, send_path, receive_local
+
+  fn receive(self, socket: net.Socket, edit into: List<u8>, limit: Int) -> Datagrams.receive {
+    outcome = Datagrams.receive(socket, edit into, limit)
+    :ok(received) = outcome else return outcome
+    is_told = Datagrams.get_option(socket, :packet_info) is :ok(:on)
+    sent_to = if is_told { dialed_by(received.sender) } else { received.sender }
+    :ok(Received { ..received, sent_to })
+  }
+
+  fn reply_from(
+    self,
+    socket: net.Socket,
+    to: net.Peer,
+    at: net.Peer,
+    bytes: [u8],
+  ) -> Datagrams.reply_from {
+    if at == dialed_by(to) { _ = Udp.reply(socket, to, bytes) }
+    :sent
+  }
+}
+
+// On that machine, a plain reply leaves from an address that no client dialed.
+data WrongAddress {}
+
+WrongAddress is Udp {
+  forward listen, connect, connect_public, write, write_all, send, send_public, receive, receive_now
+  forward reply_all, close
+
+  fn reply(self, _socket: net.Socket, _to: net.Peer, _bytes: [u8]) -> Udp.reply { :sent }
+}
+
+fn with_many_addresses(scene: fn()) {
+  with_program(
+    () => with Datagrams = ManyAddresses {} {
+      with Udp = WrongAddress {} { main() }
+    },
+    scene,
+  )
+}
+
+test "a station hears from the relay, whichever of the machine's addresses it dialed" {
+  with_many_addresses(() => expect_true_offset(0s, 0s))
+}
+
 test "stamps from a stranger, from a third station or sent twice aren't passed on" {
   with_relay(() => {
     id = start_triangle()
