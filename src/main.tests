@@ -216,6 +216,16 @@ test "a station hears from the relay, whichever of the machine's addresses it di
   with_many_addresses(() => expect_true_offset(0s, 0s))
 }
 
+test "a stranger, a reader and a station that has moved are each answered from where they dialed" {
+  with_many_addresses(() => {
+    dial_in(names[..3])
+    expect send("stranger", "{each("hello", "report")} x") == "denied\n"
+    expect send("stranger", "report {token("tess")}").starts_with("report ")
+    expect send("di", "hello {token("ann")}") == "welcome ann\n"
+    _ = await_start("di", "bob")
+  })
+}
+
 test "stamps from a stranger, from a third station or sent twice aren't passed on" {
   with_relay(() => {
     id = start_triangle()

@@ -58,6 +58,9 @@ pub fn Relay.serve(edit self) {
     last Round.comparisons returned found and found == closed
   }
 
+  // On a machine with several addresses, a plain reply may leave from one that wasn't dialed.
+  claim never uses Udp.reply except [Datagrams.reply_from]
+
   loop {
     next_round = Clock.monotonic() + @interval
     @start_round()
