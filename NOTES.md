@@ -31,6 +31,7 @@
 - When a station becomes absent, its triangles stop, and its partners wait for the next plan.
 - A station has one address. The latest `hello` wins, and a station that moves loses its unfinished
   exchanges. One whose address is taken by another is absent at once.
+- Every reply is from the address that was dialed, so a request that's broadcast gets none.
 - A station that has left stays in the ranking, as absent, until its samples are too old.
 - A report is made at most once a round, so its `present` and `absent` can be up to a round old.
 - A negative estimate blocks a verdict just as a positive one of the same size would.

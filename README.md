@@ -30,7 +30,7 @@ clock ann unresolved samples=94 present
 
 | Setting | Meaning |
 |-|-|
-| `--listen HOST:PORT` | Where stations dial in |
+| `--listen HOST:PORT` | Where stations dial in. With a HOST of `0.0.0.0`, each is answered from the address that it dialed |
 | `--interval 1s` | The time between rounds, from 10ms to 24h. An exchange crosses the network six times, and has half of this to finish |
 | `--tolerance 500us` | How much the offsets around a loop may be out by |
 | `STATIONS` | `name:token` pairs for up to 64 stations. A name has 1 to 32 letters, digits, dashes, underscores or dots |
@@ -98,7 +98,7 @@ These start from datagrams that have been parsed, and from what the token check,
 - No index, sum or range check in the relay's own code can fail. That leaves out counters, and four assumptions that are checked at run time and marked by `panic`.
 
 ## What's only tested
-Besides the jobs named above: reading the settings, checking a token, keeping tokens out of the log, accepting a good `hello` or `report`, rate limits, parsing, passing probes and echoes on, the `impossible` reply, sending the page that was asked for, the pace of the rounds, giving the history every round, rotating partners, how well the verdict tells a wandering clock from chance, that a whole page fits in a datagram, and the client.
+Besides the jobs named above: reading the settings, checking a token, keeping tokens out of the log, accepting a good `hello` or `report`, rate limits, parsing, passing probes and echoes on, the `impossible` reply, sending the page that was asked for, the pace of the rounds, giving the history every round, rotating partners, how well the verdict tells a wandering clock from chance, that a whole page fits in a datagram, answering from the address that was dialed, and the client.
 
 The scripts in test/ run the built relay on a bad network, with 64 stations and a full history, and frozen while it holds a datagram. The last checks the real holds to a millisecond.
 

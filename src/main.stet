@@ -39,6 +39,10 @@ fn main() {
     fail config.exit_error(1, "this system can't say when a datagram arrived")
   }
 
+  if Datagrams.set_option(socket, :packet_info, :on) is not :done {
+    fail config.exit_error(1, "this system can't say which address a datagram was sent to")
+  }
+
   Console.line("listening on {options.listen}")
   history = History.new(i128(options.tolerance.micros()) * 1_000_000)
   var relay = Relay.new(socket, station_tokens, team_tokens, roster, history, options.interval)

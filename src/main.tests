@@ -193,23 +193,8 @@ ManyAddresses is Datagrams {
   }
 }
 
-// On that machine, a plain reply leaves from an address that no client dialed.
-data WrongAddress {}
-
-WrongAddress is Udp {
-  forward listen, connect, connect_public, write, write_all, send, send_public, receive, receive_now
-  forward reply_all, close
-
-  fn reply(self, _socket: net.Socket, _to: net.Peer, _bytes: [u8]) -> Udp.reply { :sent }
-}
-
 fn with_many_addresses(scene: fn()) {
-  with_program(
-    () => with Datagrams = ManyAddresses {} {
-      with Udp = WrongAddress {} { main() }
-    },
-    scene,
-  )
+  with_program(() => with Datagrams = ManyAddresses {} { main() }, scene)
 }
 
 test "a station hears from the relay, whichever of the machine's addresses it dialed" {

@@ -10,7 +10,7 @@ import server/config
 import ./exchange { Hold, Reading, RelayTime, Stamps }
 import ./history { History }
 import ./request { max_request_size }
-import ./roster { Roster }
+import ./roster { Roster, Route }
 import ./round { ExchangeId, Round }
 import ./schedule { Schedule }
 import ./station { Station }
@@ -47,7 +47,8 @@ pub fn Relay.new(
   Relay { socket, station_tokens, team_tokens, roster, history, interval, denials, pages }
 }
 
-// Returns when it's canceled, or the socket fails. The socket has to have :timestamps on.
+// Returns when it's canceled, or the socket fails. The socket has to have :timestamps and
+// :packet_info on.
 pub fn Relay.serve(edit self) {
   // The claims below are on the functions that make these calls, so there must be no others.
   claim never uses Round.accept except [Relay.pass_on]
@@ -95,10 +96,11 @@ fn Relay.start_round(edit self) {
 
 // Returns false if there will be no more datagrams.
 fn Relay.handle_until(edit self, end: MonotonicTime) -> Bool {
-  claim before Relay.handle(_, sender, _, arrived) {
+  claim before Relay.handle(_, route, _, arrived) {
     last arrival_time(received) returned some(time)
       and arrived == time
-      and sender == received.sender
+      and route.sender == received.sender
+      and route.dialed == received.sent_to
   }
 
   loop {
@@ -111,7 +113,10 @@ fn Relay.handle_until(edit self, end: MonotonicTime) -> Bool {
       time_left,
       () => Datagrams.receive(@socket, edit bytes, max_request_size),
     ) {
-      :ok(received) => @handle(received.sender, bytes, arrival_time(received) else continue)
+      :ok(received) => {
+        route = Route { sender: received.sender, dialed: received.sent_to }
+        @handle(route, bytes, arrival_time(received) else continue)
+      }
       :timed_out | :canceled => {}
       :failed(_) | :malformed => return false
     }
@@ -133,29 +138,29 @@ fn arrival_time(received: sockets.Received) -> RelayTime? {
 }
 
 // Anything that isn't a request gets no reply, so that two servers can't keep each other busy.
-fn Relay.handle(edit self, sender: net.Peer, datagram: [u8], arrived: RelayTime) {
+fn Relay.handle(edit self, route: Route, datagram: [u8], arrived: RelayTime) {
   // Without a good token or a station's address, the only reply is "denied", so it holds no secret.
-  claim before Udp.reply(_, to, bytes) {
+  claim before Datagrams.reply_from(_, to, _, bytes) {
     token_owner returned some(_)
-      or (old @roster).station_at(sender) is not none
-      or (to == sender and bytes == "denied\n")
+      or (old @roster).station_at(route.sender) is not none
+      or (to == route.sender and bytes == "denied\n")
   }
 
   claim before Relay.pass_on(_, from, id, stamps, time) {
-    from == sender and time == arrived and request.parse(datagram) == :stamped(id, stamps)
+    from == route.sender and time == arrived and request.parse(datagram) == :stamped(id, stamps)
   }
 
   match request.parse(datagram) else return {
-    :hello(token) => @greet(sender, token)
-    :stamped(id, stamps) => @pass_on(sender, id, stamps, arrived)
-    :report(token, page) => @send_report(sender, token, page)
+    :hello(token) => @greet(route, token)
+    :stamped(id, stamps) => @pass_on(route.sender, id, stamps, arrived)
+    :report(token, page) => @send_report(route, token, page)
   }
 }
 
-fn Relay.greet(edit self, sender: net.Peer, token: Str) {
+fn Relay.greet(edit self, route: Route, token: Str) {
   // An address becomes only the station whose token it sent.
-  claim before Roster.dial_in(_, station, address, _) {
-    address == sender and any token_owner(_, given, tokens) returned some(name) {
+  claim before Roster.dial_in(_, station, given_route, _) {
+    given_route == route and any token_owner(_, given, tokens) returned some(name) {
       given == token
         and identical(tokens, old @station_tokens)
         and name == (old @roster).name_of(station)
@@ -164,19 +169,19 @@ fn Relay.greet(edit self, sender: net.Peer, token: Str) {
 
   // A station that moves first loses its unfinished exchanges.
   claim before Roster.dial_in(_, station, _, _) {
-    (old @roster).address(station) == sender or Round.abandon(_, station) called
+    (old @roster).address(station) == route.sender or Round.abandon(_, station) called
   }
 
-  name = token_owner(sender, token, @station_tokens) else return @deny(sender)
+  name = token_owner(route.sender, token, @station_tokens) else return @deny(route)
   station = @roster.find(name) else panic("the roster has every name that has a token")
-  if @roster.address(station) != sender {
+  if @roster.address(station) != route.sender {
     // The new address may have another clock, whose stamps mustn't be mixed with the old one's.
     @round.abandon(station)
     Log.line("{name} dialed in")
   }
 
-  @roster.dial_in(station, sender, Clock.monotonic())
-  @send(sender, "welcome {name}")
+  @roster.dial_in(station, route, Clock.monotonic())
+  @send(route, "welcome {name}")
 }
 
 fn Relay.pass_on(edit self, sender: net.Peer, id: ExchangeId, stamps: Stamps, arrived: RelayTime) {
@@ -249,13 +254,16 @@ spec fn offset_text(id: ExchangeId, other: [u8], ahead: Int, delay: Int) -> [u8]
 
 // A station has no address once another has dialed in from the same one.
 fn Relay.tell(self, station: Station, line: Str) {
-  claim before Udp.reply(_, to, bytes) { @roster.address(station) == to and bytes == "{line}\n" }
-  claim if @roster.address(station) is not none { Udp.reply called }
+  claim before Datagrams.reply_from(_, to, from, bytes) {
+    @roster.route(station) == Route { sender: to, dialed: from } and bytes == "{line}\n"
+  }
 
-  @send(@roster.address(station) else return, line)
+  claim if @roster.address(station) is not none { Datagrams.reply_from called }
+
+  @send(@roster.route(station) else return, line)
 }
 
-fn Relay.send_report(edit self, sender: net.Peer, token: Str, page: Size) {
+fn Relay.send_report(edit self, route: Route, token: Str, page: Size) {
   // A report takes one of the team's tokens, and goes only to whoever sent that.
   claim before History.report_page(_, _, _, _) {
     any token_owner(_, given, tokens) returned some(_) {
@@ -263,12 +271,12 @@ fn Relay.send_report(edit self, sender: net.Peer, token: Str, page: Size) {
     }
   }
 
-  claim before Udp.reply(_, to, _) { to == sender }
+  claim before Datagrams.reply_from(_, to, from, _) { to == route.sender and from == route.dialed }
 
-  if token_owner(sender, token, @team_tokens) is none { return @deny(sender) }
+  if token_owner(route.sender, token, @team_tokens) is none { return @deny(route) }
   if @pages.try_take(page_limit, Clock.monotonic()) is not :allowed { return }
   text = @history.report_page(page, @roster, Clock.monotonic())
-  @send(sender, text.trim_end())
+  @send(route, text.trim_end())
 }
 
 fn token_owner(sender: net.Peer, token: Str, tokens: config.Tokens) -> Text? {
@@ -282,9 +290,11 @@ fn token_owner(sender: net.Peer, token: Str, tokens: config.Tokens) -> Text? {
 
 // This is all that a stranger can get. It's no longer than the shortest request, so forging a
 // sender's address gains nothing for a flood.
-fn Relay.deny(edit self, sender: net.Peer) {
-  if @denials.try_take(denial_limit, Clock.monotonic()) is :allowed { @send(sender, "denied") }
+fn Relay.deny(edit self, route: Route) {
+  if @denials.try_take(denial_limit, Clock.monotonic()) is :allowed { @send(route, "denied") }
 }
 
 // A datagram that can't be sent is like one that the network loses, which the protocol allows for.
-fn Relay.send(self, to: net.Peer, line: Str) { _ = Udp.reply(@socket, to, "{line}\n") }
+fn Relay.send(self, route: Route, line: Str) {
+  _ = Datagrams.reply_from(@socket, route.sender, route.dialed, "{line}\n")
+}

@@ -4,13 +4,19 @@ import ./station { Name, Station, is_rising, max_stations }
 
 const silence_limit = 30s
 
-type Visit { address: net.Peer, heard: MonotonicTime }
+// Where a datagram came from, and which of the relay's addresses it was sent to. Its sender may
+// only hear a reply that's from that address.
+pub data Route { sender: net.Peer, dialed: net.Peer }
+
+type Visit { route: Route, heard: MonotonicTime }
 
 pub type Roster { names: List<Name>, visits: Map<Station, Visit> = Map() }
   where names.size <= max_stations
   // No address is two stations, so one clock can't be two corners of a triangle.
   claim every one, visit in @visits {
-    every other, other_visit in @visits { one == other or visit.address != other_visit.address }
+    every other, other_visit in @visits {
+      one == other or visit.route.sender != other_visit.route.sender
+    }
   }
 
 pub type BadRoster = too_many | bad_name
@@ -56,26 +62,28 @@ pub spec fn Roster.name_of(self, station: Station) -> [u8] {
 }
 
 // A station has one address, and an address has one station, so the latest to dial in wins.
-pub fn Roster.dial_in(edit self, station: Station, address: net.Peer, now: MonotonicTime) {
+pub fn Roster.dial_in(edit self, station: Station, route: Route, now: MonotonicTime) {
   claim @names == old @names
-  claim @visits.get(station) == Visit { address, heard: now }
+  claim @visits.get(station) == Visit { route, heard: now }
   claim every other: Station {
     other == station
       or @visits.get(other)
-        == if (old self).address(other) == address { none } else { (old @visits).get(other) }
+        == if (old self).address(other) == route.sender { none } else { (old @visits).get(other) }
   }
 
-  @visits.retain((_, visit) => visit.address != address)
-  @visits[station] = Visit { address, heard: now }
+  @visits.retain((_, visit) => visit.route.sender != route.sender)
+  @visits[station] = Visit { route, heard: now }
 }
 
-pub fn Roster.address(self, station: Station) -> net.Peer? { @visits.get(station)?.address }
+pub fn Roster.route(self, station: Station) -> Route? { @visits.get(station)?.route }
+
+pub fn Roster.address(self, station: Station) -> net.Peer? { @route(station)?.sender }
 
 pub fn Roster.station_at(self, address: net.Peer) -> Station? {
   claim every station: Station { (result == station) == (@address(station) == address) }
 
   for station, visit in @visits {
-    if visit.address == address { return station }
+    if visit.route.sender == address { return station }
   }
 
   none
