@@ -64,6 +64,7 @@ def report():
         stdout=subprocess.PIPE,
         check=True,
         text=True,
+        timeout=20,
     ).stdout
     return [line.split() for line in text.splitlines()]
 
