@@ -320,6 +320,40 @@ test "only the team gets reports, and its tokens don't dial in" {
   })
 }
 
+type Reader = ann | bob | cy
+type ReadingStep = first_page(Reader) | later_page(Reader) | end_of_round
+
+fn round_of_page(reader: Reader, number: Int) -> Text {
+  ["report", round, ..] =
+    send(reader.name, "report {token("tess")} {number}").words().list()[..] else panic("no report")
+  round
+}
+
+test "page 1 is up to date, and a reader's later pages match it whatever others ask" (
+  steps: [ReadingStep],
+) {
+  with_relay(() => {
+    var rounds_ended = 0, begun = Map<Reader, Text>()
+
+    // Each request takes about 100 ms, and together they mustn't add up to another round.
+    for step in steps.first_items(30) {
+      match step {
+        :first_page(reader) => {
+          begun[reader] = "round={rounds_ended}"
+          expect round_of_page(reader, 1) == "round={rounds_ended}"
+        }
+        :later_page(reader) => if begun.get(reader) is some(round) {
+          expect round_of_page(reader, 2) == round
+        }
+        :end_of_round => {
+          wait(10s)
+          rounds_ended += 1
+        }
+      }
+    }
+  })
+}
+
 test "a stranger learns nothing, whoever is present and however close its guess" {
   with_relay(() => {
     id = if each(true, false) { start_triangle() } else { "1" }
