@@ -24,6 +24,7 @@
 6. A link is reported only if offsets failed to add up around a loop that it's part of.
 7. One address is never two stations, so one clock can't be two corners of a triangle.
 8. Only the team gets reports. A stranger is told nothing but `denied`.
+9. I can finish reading a report while up to 63 others read theirs.
 
 ## Other rules
 - A plan of triangles lasts eight rounds, and a newcomer waits for the next. If the stations don't

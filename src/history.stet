@@ -1,6 +1,8 @@
 // The triangles that closed in recent rounds, and the report that's made from them.
+import net
 import ./loops
 import ./ranking
+import ./readers { Readers }
 import ./report { Report }
 import ./roster { Roster }
 import ./round { Comparison }
@@ -14,7 +16,8 @@ pub type History {
   tolerance: i128,
   rounds: List<List<Comparison>> = [],
   rounds_ended: Int = 0,
-  latest: Report? = none,
+  latest: Frozen<Report>? = none,
+  readers: Readers = Readers.new(),
 }
   claim @rounds.size <= 1000
   // So once another round has ended, the latest report can't pass for a current one.
@@ -25,43 +28,57 @@ pub fn History.new(tolerance: i128) -> History { History { tolerance } }
 pub fn History.add_round(edit self, take closed: List<Comparison>) {
   claim @rounds == (old @rounds).last_items(999) + [old closed]
   claim @rounds_ended == old @rounds_ended + 1
-  claim @tolerance == old @tolerance and @latest == old @latest
+  claim @tolerance == old @tolerance and @latest == old @latest and @readers == old @readers
 
   if @rounds.size == rounds_kept { _ = @rounds.remove(0) }
   @rounds.push(closed)
   @rounds_ended += 1
 }
 
-// Only asking for page 1 makes a new report, so a reader can take its time over the rest. One is
-// made at most once a round, however often it's asked for.
-pub fn History.report_page(edit self, number: Size, roster: Roster, now: MonotonicTime) -> Text {
+// A reader's later pages are of the report that it began, so it can take its time over them. One
+// that isn't known, as when its address has changed, gets the latest. Only asking for page 1 makes
+// a new report, and one is made at most once a round, however often it's asked for.
+pub fn History.report_page(
+  edit self,
+  reader: net.Peer,
+  number: Size,
+  roster: Roster,
+  now: MonotonicTime,
+) -> Text {
+  spec own = if number == 1 { none } else { (old @readers).report_of(reader) }
   spec is_kept = old @latest is some(made) and (number != 1 or made.round == old @rounds_ended)
-  claim self == History { ..old self, latest: @latest }
-  claim @latest is some(made) and result == made.page(number)
+  claim self == History { ..old self, latest: @latest, readers: @readers }
+  claim (own else @latest) is some(made)
+    and result == made.page(number)
+    and @readers.has_noted(old @readers, reader, made)
+
   claim @latest
     == if is_kept {
       old @latest
     } else {
-      Report.new(
-        @rounds_ended,
-        report.lines(
-          roster,
-          roster.present(now),
-          ranking.rank(@rounds),
-          loops.bad_links(@rounds, @tolerance),
-        ),
+      Frozen.of(
+        Report.new(
+          @rounds_ended,
+          report.lines(
+            roster,
+            roster.present(now),
+            ranking.rank(@rounds),
+            loops.bad_links(@rounds, @tolerance),
+          ),
+        )
       )
     }
 
-  if @latest is some(made) and (number != 1 or made.round == @rounds_ended) {
-    return made.page(number)
+  latest = if @latest is some(made) and (number != 1 or made.round == @rounds_ended) {
+    made
+  } else {
+    links = loops.bad_links(@rounds, @tolerance)
+    lines = report.lines(roster, roster.present(now), ranking.rank(@rounds), links)
+    Frozen.of(Report.new(@rounds_ended, lines))
   }
 
-  links = loops.bad_links(@rounds, @tolerance)
-  made = Report.new(
-    @rounds_ended,
-    report.lines(roster, roster.present(now), ranking.rank(@rounds), links),
-  )
-  @latest = made
-  made.page(number)
+  @latest = latest
+  chosen = if number == 1 { latest } else { @readers.report_of(reader) else latest }
+  @readers.note(reader, chosen)
+  chosen.page(number)
 }

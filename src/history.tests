@@ -1,8 +1,9 @@
 import random
 import ./laboratory { Laboratory }
 
-fn page(edit history: History, number: Size) -> Text {
-  history.report_page(number, Roster.new(["ann", "bob", "cy"]), Clock.monotonic())
+fn page(edit history: History, number: Size, reader: u16 = 0) -> Text {
+  address = net.fake_sender([10, 0, 0, 1], reader)
+  history.report_page(address, number, Roster.new(["ann", "bob", "cy"]), Clock.monotonic())
 }
 
 test "a round counts until a thousand more have ended" {
@@ -21,4 +22,21 @@ test "later pages are of the same report as page 1" {
   history.add_round([])
   expect page(edit history, 2).starts_with("report round=0 ")
   expect page(edit history, 1).starts_with("report round=1 ")
+}
+
+test "a reader whose address changes from page to page gets the latest report that was made" {
+  var history = History.new(0)
+  _ = page(edit history, 1)
+  history.add_round([])
+  expect page(edit history, 2, reader: 1).starts_with("report round=0 ")
+}
+
+test "a reader keeps its report until 64 others have asked since it last did" {
+  var history = History.new(0)
+  _ = page(edit history, 1)
+  history.add_round([])
+  for others in [63, 63, 64] {
+    for other in 1..=others { _ = page(edit history, 1, reader: u16(other)) }
+    expect page(edit history, 2).starts_with("report round={if others < 64 { 0 } else { 1 }} ")
+  }
 }

@@ -265,17 +265,19 @@ fn Relay.tell(self, station: Station, line: Str) {
 
 fn Relay.send_report(edit self, route: Route, token: Str, page: Size) {
   // A report takes one of the team's tokens, and goes only to whoever sent that.
-  claim before History.report_page(_, _, _, _) {
-    any token_owner(_, given, tokens) returned some(_) {
-      given == token and identical(tokens, old @team_tokens)
-    }
+  claim before History.report_page(_, reader, number, _, _) {
+    reader == route.sender
+      and number == page
+      and any token_owner(_, given, tokens) returned some(_) {
+        given == token and identical(tokens, old @team_tokens)
+      }
   }
 
   claim before Datagrams.reply_from(_, to, from, _) { to == route.sender and from == route.dialed }
 
   if token_owner(route.sender, token, @team_tokens) is none { return @deny(route) }
   if @pages.try_take(page_limit, Clock.monotonic()) is not :allowed { return }
-  text = @history.report_page(page, @roster, Clock.monotonic())
+  text = @history.report_page(route.sender, page, @roster, Clock.monotonic())
   @send(route, text.trim_end())
 }
 
