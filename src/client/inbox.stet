@@ -1,13 +1,14 @@
 import net
 import tasks
 
-pub type Failure = denied | no_answer | socket_failed
+pub type Failure = denied | no_answer | report_kept_changing | socket_failed
 
 pub Failure is Shown {
   fn text(self) -> LogLine {
     match self {
       :denied => "the relay doesn't accept this token"
       :no_answer => "the relay didn't answer"
+      :report_kept_changing => "the report kept changing while it was being read"
       :socket_failed => "the socket failed"
     }
   }

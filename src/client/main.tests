@@ -81,6 +81,21 @@ test "the pages of two reports are never mixed, and a repeated page is printed o
   })
 }
 
+test "a report that keeps changing is an error after five tries, and not a hang" {
+  with_played_relay("tess", "report", reader => {
+    ask = "report {token("tess")}"
+    expect answer("") == "{ask} 1\n"
+    for attempt in 1..=5 {
+      expect answer("report round={attempt} page=1 pages=2\nfirst\n") == "{ask} 2\n"
+      next = answer("report round={attempt + 1} page=2 pages=2\nsecond\n")
+      expect next == if attempt < 5 { "{ask} 1\n" } else { "" }
+    }
+
+    expect reader.wait_for_exit(1s) == 1 and reader.stdout() == ""
+    expect reader.stderr().contains("kept changing")
+  })
+}
+
 test "a station's stamps are the time of day, in nanoseconds" {
   with_played_relay("ann", "station", _ => {
     expect answer("") == "hello {token("ann")}\n"

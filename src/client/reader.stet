@@ -7,11 +7,13 @@ const max_attempts = 5
 
 data Page { round: Int, number: Int, pages: Int, body: Text }
 
-// Starts again if another reader has a newer report made meanwhile.
+// Starts again if the relay has meanwhile restarted, or forgotten which report this reader is on.
 pub fn fetch_report(socket: net.Socket, token: settings.Secret) -> Text {
-  loop {
+  for _ in 0..max_attempts {
     if fetch_pages(socket, token) is some(text) { return text }
   }
+
+  fail Failure.report_kept_changing
 }
 
 // Returns none unless all of the pages are of the same report.
