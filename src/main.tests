@@ -88,6 +88,23 @@ test "a flood of wrong tokens or of report requests is answered only up to a lim
   })
 }
 
+test "a good token isn't denied because of someone else's guesses" {
+  (verb, owner, reply) = each(("hello", "ann", "welcome "), ("report", "tess", "report "))
+
+  // The limit on guesses is for short tokens, and for an IP address, which these clients share.
+  scenarios.run(
+    main,
+    settings: ["--listen", "127.0.0.1:8090", "STATIONS=ann:ann-secret", "TEAM=tess:tess-secret"],
+    () => {
+      for client in [owner, "stranger"] { udp_connect_to(client, 8090) }
+      for _ in 0..50 { _ = send("stranger", "hello x") }
+      expect send(owner, "{verb} {owner}-secret") == ""
+      wait(2s)
+      expect send(owner, "{verb} {owner}-secret").starts_with(reply)
+    },
+  )
+}
+
 test "a datagram that isn't a request gets no reply" {
   with_relay(() => {
     expect send("stranger", each("denied\n", "hello", "hello {"x".repeat(600)}", "\0")) == ""
