@@ -146,6 +146,9 @@ fn Relay.handle(edit self, route: Route, datagram: [u8], arrived: RelayTime) {
       or (to == route.sender and bytes == "denied\n")
   }
 
+  // A client gives up when it's denied, so that takes a token that was checked and found wrong.
+  claim before Relay.deny(_, _) { last auth_throttle.attempt<Text> returned :invalid }
+
   claim before Relay.pass_on(_, from, id, stamps, time) {
     from == route.sender and time == arrived and request.parse(datagram) == :stamped(id, stamps)
   }
