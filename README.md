@@ -64,7 +64,7 @@ A datagram is one line of words, of at most 512 bytes. Stamps are whole nanoseco
 
 AHEAD is how far the other clock is ahead, and DELAY is the time in transit both ways. Both are in picoseconds, and may not fit in 64 bits. For the opener, AHEAD is `((T2 - T1 - probe's hold) - (T4 - T3 - echo's hold)) / 2`. The relay times each hold to the microsecond, from the kernel's receipt until just before it sends.
 
-Asking for page 1 makes a new report if a round has ended since the last one. Later pages that are asked for from the same address and port are of the same report. The relay remembers that for its latest 64 readers, so start again if a later page has another R. Anything else that's sent gets no reply, and nor do requests beyond 200 pages or 100 denials a second.
+Asking for page 1 makes a new report if a round has ended since the last one. Later pages that are asked for from the same address and port are of the same report. The relay remembers that for its latest 64 readers, so start again if a later page has another R. Anything else that's sent gets no reply, and nor do requests beyond 200 pages or 100 denials a second. After 30 wrong tries from an IP address, tokens under 16 bytes from it are checked only once every 2 s, and the rest get no reply.
 
 ## What's proved
 These start from datagrams that have been parsed, and from what the token check, the kernel and the relay's clocks say. They rely on the claims of Stet's own libraries.
@@ -93,7 +93,7 @@ These start from datagrams that have been parsed, and from what the token check,
 - A new report is made from the latest 1,000 rounds that the history was given. Its lines have the verdict, each clock and each listed link, with the names and numbers that were found. A negative estimate is written as `unresolved`.
 - The pages have each line once and in order. They have at most 1,100 bytes below the heading, unless a single line has more.
 - A reader gets the page that it asked for. Its later pages are of the report that it began, whatever others ask, while it's one of the latest 64 readers.
-- A report takes one of the team's tokens, and goes only to its sender. A datagram that has no good token, and isn't from a station's address, is answered by `denied` or not at all. That says nothing of how long a reply takes, or of someone who forges a station's address.
+- A report takes one of the team's tokens, and goes only to its sender. A datagram that has no good token, and isn't from a station's address, is answered by `denied` or not at all, and `denied` takes a token that was checked and found wrong. That says nothing of how long a reply takes, or of someone who forges a station's address.
 
 **Panics**
 - No index, sum or range check in the relay's own code can fail. That leaves out counters, and four assumptions that are checked at run time and marked by `panic`.

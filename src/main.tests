@@ -73,7 +73,8 @@ test "a station dials in with its token" {
 
 test "a flood of wrong tokens or of report requests is answered only up to a limit" {
   with_relay(() => {
-    (line, limit) = each(("hello x", 100), ("report {token("tess")}", 200))
+    (line, limit) =
+      each(("hello x", 30), ("hello {token("eve")}", 100), ("report {token("tess")}", 200))
 
     // A scene's steps take time, so the relay is paused to have it meet all the requests at once.
     sim.set_max_delay(0ms)

@@ -141,7 +141,7 @@ fn arrival_time(received: sockets.Received) -> RelayTime? {
 fn Relay.handle(edit self, route: Route, datagram: [u8], arrived: RelayTime) {
   // Without a good token or a station's address, the only reply is "denied", so it holds no secret.
   claim before Datagrams.reply_from(_, to, _, bytes) {
-    token_owner returned some(_)
+    token_owner returned :valid(_)
       or (old @roster).station_at(route.sender) is not none
       or (to == route.sender and bytes == "denied\n")
   }
@@ -163,7 +163,7 @@ fn Relay.handle(edit self, route: Route, datagram: [u8], arrived: RelayTime) {
 fn Relay.greet(edit self, route: Route, token: Str) {
   // An address becomes only the station whose token it sent.
   claim before Roster.dial_in(_, station, given_route, _) {
-    given_route == route and any token_owner(_, given, tokens) returned some(name) {
+    given_route == route and any token_owner(_, given, tokens) returned :valid(name) {
       given == token
         and identical(tokens, old @station_tokens)
         and name == (old @roster).name_of(station)
@@ -175,7 +175,12 @@ fn Relay.greet(edit self, route: Route, token: Str) {
     (old @roster).address(station) == route.sender or Round.abandon(_, station) called
   }
 
-  name = token_owner(route.sender, token, @station_tokens) else return @deny(route)
+  name = match token_owner(route.sender, token, @station_tokens) {
+    :valid(owner) => owner
+    :invalid => return @deny(route)
+    :try_later => return
+  }
+
   station = @roster.find(name) else panic("the roster has every name that has a token")
   if @roster.address(station) != route.sender {
     // The new address may have another clock, whose stamps mustn't be mixed with the old one's.
@@ -271,26 +276,32 @@ fn Relay.send_report(edit self, route: Route, token: Str, page: Size) {
   claim before History.report_page(_, reader, number, _, _) {
     reader == route.sender
       and number == page
-      and any token_owner(_, given, tokens) returned some(_) {
+      and any token_owner(_, given, tokens) returned :valid(_) {
         given == token and identical(tokens, old @team_tokens)
       }
   }
 
   claim before Datagrams.reply_from(_, to, from, _) { to == route.sender and from == route.dialed }
 
-  if token_owner(route.sender, token, @team_tokens) is none { return @deny(route) }
+  match token_owner(route.sender, token, @team_tokens) {
+    :valid(_) => {}
+    :invalid => return @deny(route)
+    :try_later => return
+  }
+
   if @pages.try_take(page_limit, Clock.monotonic()) is not :allowed { return }
   text = @history.report_page(route.sender, page, @roster, Clock.monotonic())
   @send(route, text.trim_end())
 }
 
-fn token_owner(sender: net.Peer, token: Str, tokens: config.Tokens) -> Text? {
-  source = auth_throttle.from_forwarded((try sender.endpoint()).address)
-  outcome = auth_throttle.attempt(
+// A short token isn't checked while its sender's address has made too many wrong guesses.
+fn token_owner(sender: net.Peer, token: Str, tokens: config.Tokens) -> auth_throttle.Outcome<Text> {
+  endpoint = sender.endpoint() else return :try_later
+  source = auth_throttle.from_forwarded(endpoint.address)
+  auth_throttle.attempt(
     source.unless_long_token_text(token),
     () => auth.verify_token_text(token, tokens).map(found => copy found.subject),
   )
-  if outcome is :valid(name) { name } else { none }
 }
 
 // This is all that a stranger can get. It's no longer than the shortest request, so forging a
