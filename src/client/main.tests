@@ -57,6 +57,13 @@ test "a wrong token, or a relay that's down, is an error" {
   })
 }
 
+test "a token of several words is an error, and not a wait for a reply that can't come" {
+  scenarios.run(main, autostart: false, settings: ["TOKEN=correct horse battery staple"], () => {
+    client = start_command("--relay 127.0.0.1:9000 {each("station", "report")}")
+    expect client.wait_for_exit(1m) == 2 and client.stderr().contains("TOKEN has to be one word")
+  })
+}
+
 // Starts the client against a relay that the test plays, by `answer`.
 fn with_played_relay(name: Str, rest: Str, scene: fn(scenarios.HostProcess)) {
   scenarios.run(main, autostart: false, () => {
