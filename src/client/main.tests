@@ -4,6 +4,7 @@ import server/scenarios {
   write_bytes,
 }
 import ../main as relay
+import ../request
 
 with scenarios
 
@@ -74,6 +75,33 @@ fn with_played_relay(name: Str, rest: Str, scene: fn(scenarios.HostProcess)) {
 
 // Sends the client a datagram, unless it's empty, and returns its next one.
 fn answer(text: Str) -> Text { write_bytes("relay", text, 200ms).bytes().utf8_lossy() }
+
+type TokenPiece = letter | accent | space | tab | line_end | long_run
+
+test "the client refuses just the tokens that the relay couldn't read" (pieces: [TokenPiece]) {
+  secret = "x"
+    + pieces
+      .map(piece => Text(match piece {
+        :letter => "x"
+        :accent => "é"
+        :space => " "
+        :tab => "\t"
+        :line_end => "\n"
+        :long_run => "x".repeat(499)
+      }))
+      .join("")
+
+  // No report has a thousand pages.
+  longest = "report {secret} 999\n"
+  is_readable =
+    longest.size <= request.max_request_size and request.parse(longest) is :report(_, 999)
+  scenarios.run(main, autostart: false, settings: ["TOKEN={secret}"], () => {
+    udp_listen_at("relay", 9000)
+    client = start_command("--relay 127.0.0.1:9000 {each("station", "report")}")
+    expect (request.parse(answer("")) is not none) == is_readable
+    expect client.exit_code() == if is_readable { none } else { 2 }
+  })
+}
 
 test "the pages of two reports are never mixed, and a repeated page is printed once" {
   with_played_relay("tess", "report", reader => {
