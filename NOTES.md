@@ -35,6 +35,7 @@
 - Every reply is from the address that was dialed, so a request that's broadcast gets none.
 - A station that has left stays in the ranking, as absent, until its samples are too old.
 - A report is made at most once a round, so its `present` and `absent` can be up to a round old.
+- The relay starts with a token that has a space or is too long to send. The sample client refuses one.
 - The sample client gives up on a report that changes five times while it's being read.
 - A negative estimate blocks a verdict just as a positive one of the same size would.
 - A single jump can put a clock first in the ranking, but isn't enough for a verdict.

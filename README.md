@@ -36,7 +36,7 @@ clock ann unresolved samples=94 present
 | `STATIONS` | `name:token` pairs for up to 64 stations. A name has 1 to 32 letters, digits, dashes, underscores or dots |
 | `TEAM` | The same, for those who may read reports |
 
-Use random tokens of 16 bytes or more. Nothing is encrypted, so keep the relay on a network that you trust.
+Use random tokens of 16 to 500 bytes, with no spaces. Nothing is encrypted, so keep the relay on a network that you trust.
 
 ## The report
 It covers the last 1,000 rounds, and a restart empties it.

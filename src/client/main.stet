@@ -27,9 +27,21 @@ data StationOptions {
 
 type Wander = Duration where 0s <= it <= 100ms, "must be from 0s to 100ms"
 
+// This leaves room for the rest of a request, which has at most 512 bytes.
+const max_token_size = 500
+
+// The relay doesn't answer a request that it can't read, so nothing else would point to the token.
+fn fits_in_request(token: Str) -> Bool {
+  token.words().count() == 1 and token.size <= max_token_size
+}
+
 fn main() -> u8 {
   Options { relay, command } = cli.read<Options>("client") catch e { return cli.report(e) }
   token = settings.secret("TOKEN") else return io.report(2, "client: TOKEN isn't set")
+  if not fits_in_request(token.expose()) {
+    return io.report(2, "client: TOKEN has to be one word, of at most {max_token_size} bytes")
+  }
+
   :ok(socket) =
     Udp.connect(relay.host, relay.port) else return io.report(1, "client: can't reach the relay")
 
