@@ -401,26 +401,28 @@ test "no token is logged, or put in a reply" {
   })
 }
 
-// Plays an exchange that takes no time, in which the responder is `ahead` by that many nanoseconds.
-fn play(id: Str, opener: Str, responder: Str, ahead: Int) {
+// Plays an exchange in which the responder is `ahead` by that many nanoseconds. Only the way back
+// takes any time, and half of that comes off the offset.
+fn play(id: Str, opener: Str, responder: Str, ahead: Int, way_back: Int = 0) {
   start = 1_000_000_000
   _ = send(opener, "probe {id} {start}")
   _ = receive(responder)
   _ = send(responder, "echo {id} {start + ahead} {start + ahead}")
   _ = receive(opener)
-  expect send(opener, "done {id} {start}").starts_with("offset {id} ")
+  expect send(opener, "done {id} {start + way_back}").starts_with("offset {id} ")
   _ = receive(responder)
 }
 
 test "exchanges become a ranking, and a loop that's out by more than the tolerance is reported" {
   with_relay(() => {
-    miss = each(500_000, 500_001)
+    // The loop is out by the tolerance, by the least that could be more, or by a nanosecond more.
+    (miss, way_back) = each((500_000, 0), (500_001, 1), (500_001, 0))
     for bob_ahead in [0, 0, 20_000] {
       dial_in(names[..3])
       ids = [await_start("ann", "bob"), await_start("bob", "cy"), await_start("cy", "ann")]
       play(ids[0], "ann", "bob", bob_ahead)
       play(ids[1], "bob", "cy", -bob_ahead)
-      play(ids[2], "cy", "ann", miss)
+      play(ids[2], "cy", "ann", miss, way_back)
     }
 
     wait(10s)
@@ -432,8 +434,9 @@ test "exchanges become a ranking, and a loop that's out by more than the toleran
       "clock ann 0 samples=1 present",
       "clock cy 0 samples=1 present",
     ]
+    miss_ps = 1000 * miss - 500 * way_back
     links =
-      ["ann bob", "ann cy", "bob cy"].map(ends => "link {ends} failed=1 passed=0 miss_ps=500001000")
+      ["ann bob", "ann cy", "bob cy"].map(ends => "link {ends} failed=1 passed=0 miss_ps={miss_ps}")
     expect lines[6..] == links[..if miss > 500_000 { 3 } else { 0 }]
   })
 }

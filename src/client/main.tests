@@ -144,3 +144,24 @@ test "a station's stamps are the time of day, in nanoseconds" {
     expect words[2..].all(word => word.to_int() is some(stamp) and earliest <= stamp <= latest)
   })
 }
+
+// A scene's work takes no time. On this clock, a microsecond passes between any two readings.
+shared type TickingClock { readings: Int = 0 }
+
+TickingClock is Clock {
+  forward monotonic, monotonic_micros
+
+  fn now(edit self) -> Moment {
+    @readings += 1
+    Moment.epoch() + 1us * @readings
+  }
+}
+
+test "an echo is stamped again as it leaves, so the responder's own time isn't taken for transit" {
+  scenarios.run(() => with Clock = TickingClock {} { main() }, autostart: false, () => {
+    udp_listen_at("relay", 9000)
+    _ = start_command("TOKEN={token("ann")} --relay 127.0.0.1:9000 station")
+    expect answer("") == "hello {token("ann")}\n"
+    expect answer("probe 7 1") == "echo 7 1000 2000\n"
+  })
+}
