@@ -1,6 +1,25 @@
 # Notes
 
 ## Open questions about the spec
+- **Should a loop allow for drift?** Its three offsets are summed as they were measured, at slightly
+  different times. So a clock that's fast or wandering can get sound links listed. One that was 100
+  ppm fast, and opened its exchange 18 s late in a 40 s round, put its loop out by 1.8 ms. The
+  offsets could be moved to one instant by each link's rate, but a loop would then need two rounds
+  in a row.
+- **Should a verdict allow for the network?** An exchange's delay isn't used. A perfect clock whose
+  path to the relay varied by 5 ms from round to round was named as wandering. Slow exchanges could
+  be left out, or a verdict withheld if the delays could explain it, at the cost of fewer verdicts.
+- **Should one jump be left out?** It counts like any other sample, even if the station moved, and
+  so may have another clock. It can put its clock first, without a verdict, and hide a wandering
+  clock for 1,000 rounds. A step of 1 s hid a swing of 1 ms. Leaving it out would hide real jumps.
+- **Should the report count `impossible` exchanges?** Only the stations hear of them. A stopped clock
+  is just `unmeasured`, and one whose ticks are longer than the transit time has few samples. With
+  only three stations, that goes for the other two as well.
+- **Should a mended link be tried again soon?** A loop that failed is reported until it passes again,
+  or its rounds are too old. With 20 stations or more, its turn may not come within 1,000 rounds.
+- **Should `present` be current?** A report is made at most once a round, so its `present` and
+  `absent` can be up to a round old, which at the longest interval is a day.
+- **May one token be in both STATIONS and TEAM?** It's accepted, so that station can read reports.
 - **It gives no protocol, and doesn't say who may dial in.** Each station has a token, and so does
   each member of the team. Datagrams are lines of text.
 - **What is a whole unit?** Stamps are in nanoseconds. An offset is half of a difference of stamps,
@@ -16,7 +35,7 @@
 ## Rules that must always hold
 1. My offset comes from the four stamps of one complete exchange. Nothing late, repeated or sent by
    anyone else gets into it.
-2. My offset is exact, and doesn't depend on how long the relay held a probe.
+2. My offset is exact, and has none of the time for which the relay held a probe.
 3. The relay only pairs clocks as the sides of a triangle, and leaves no station out. Each new plan
    has all who are present, so a station that has two others to meet never misses eight rounds.
 4. My clock isn't singled out unless it was compared with two others, and they with each other.
@@ -34,12 +53,8 @@
   exchanges. One whose address is taken by another is absent at once.
 - Every reply is from the address that was dialed, so a request that's broadcast gets none.
 - A station that has left stays in the ranking, as absent, until its samples are too old.
-- A report is made at most once a round, so its `present` and `absent` can be up to a round old.
-- The relay starts with a token that has a space or is too long to send. The sample client refuses one.
+- The relay doesn't refuse a token that has a space or is too long to send, but the client does.
 - The sample client gives up on a report that changes five times while it's being read.
 - A negative estimate blocks a verdict just as a positive one of the same size would.
-- A single jump can put a clock first in the ranking, but isn't enough for a verdict.
-- A loop that failed is reported until it passes again, or its rounds are too old.
-- A loop's three offsets are summed as they were measured, with no allowance for how far the clocks
-  drifted between its exchanges.
-- If the relay's own date is changed while a datagram is queued, that one hold is mistimed.
+- If the relay's own date is changed while a datagram is queued, that one hold is mistimed. Its
+  exchange may then be lost, be `impossible`, or give an offset that's out by half the error.

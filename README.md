@@ -45,7 +45,7 @@ It covers the last 1,000 rounds, and a restart empties it.
 - `clock NAME VALUE samples=N present` (or `absent`) lines have the least steady first. The value is the clock's own Allan deviation over one interval, by the three-cornered hat in its covariance form. It's `unresolved` if the estimate is negative, which is common for a good clock beside a much worse one. It's `unmeasured` until the clock has a sample, which is a triangle that closed in three rounds in a row.
 - `link NAME NAME failed=N passed=N miss_ps=N` lines list each link of a loop that was out by more than the tolerance in three of its latest five rounds. They count the link's loops that fail and pass, and give the largest miss. The likeliest culprit is first: the link that passes in the fewest loops, then the one that fails in the most, and then by name. It takes a fourth station to tell a loop's three links apart.
 
-If a station's path to the relay is always slower one way, its offsets are out by half the difference. That cancels around every loop, so no report can show it. A passing delay that hits both of a station's exchanges in a round looks just like a change in its clock. With the sample client's software stamps, that's tens of microseconds.
+If a station's path to the relay is always slower one way, its offsets are out by half the difference. That cancels around every loop, so no report can show it. A passing delay that hits both of a station's exchanges in a round looks just like a change in its clock. With the sample client's software stamps, that's tens of microseconds, but on a busy path it can get a steady clock named. A loop is also out by however far a clock drifts between its exchanges, which can be half an interval apart, so allow for that in `--tolerance`.
 
 ## The protocol
 A datagram is one line of words, of at most 512 bytes. Stamps are whole nanoseconds from 0 to 2^63 - 1, from any epoch. A station needs no memory, and never resends: what's lost is measured again next round. src/client/station.stet is a whole one.
@@ -70,7 +70,7 @@ Asking for page 1 makes a new report if a round has ended since the last one. La
 These start from datagrams that have been parsed, and from what the token check, the kernel and the relay's clocks say. They rely on the claims of Stet's own libraries.
 
 **Offsets**
-- An offset is exact. Given the holds, it's the true offset plus half the difference between the two ways' transit times, however long the holds were. A hold runs from the kernel's stamp to the relay's last reading of its clock before it passes the datagram on. If the date was put back to before that stamp, it runs from when the relay read the datagram. How close those times are to the truth is only tested.
+- An offset is exact. Given the holds, and clocks that keep the relay's rate during the exchange, it's the true offset plus half the difference between the two ways' transit times, however long the holds were. A hold runs from the kernel's stamp to the relay's last reading of its clock before it passes the datagram on. If the date was put back to before that stamp, it runs from when the relay read the datagram. How close those times are to the truth is only tested.
 - An exchange takes its probe, echo and last stamp once each, in order and from the right station's address, and gives an offset only from those. A datagram changes only the exchange that has its id, and only if it arrived by the deadline, half an interval into the round. That ids don't repeat is left to chance, at 63 random bits each.
 - The offset that was measured is sent to each end that still has an address, with the right sign and name.
 - A triangle counts just when all three of its exchanges were complete.
@@ -92,8 +92,9 @@ These start from datagrams that have been parsed, and from what the token check,
 **The report**
 - A new report is made from the latest 1,000 rounds that the history was given. Its lines have the verdict, each clock and each listed link, with the names and numbers that were found. A negative estimate is written as `unresolved`.
 - The pages have each line once and in order. They have at most 1,100 bytes below the heading, unless a single line has more.
-- A reader gets the page that it asked for. Its later pages are of the report that it began, whatever others ask, while it's one of the latest 64 readers.
-- A report takes one of the team's tokens, and goes only to its sender. A datagram that has no good token, and isn't from a station's address, is answered by `denied` or not at all, and `denied` takes a token that was checked and found wrong. That says nothing of how long a reply takes, or of someone who forges a station's address.
+- The page that's chosen is the one that was asked for. A reader's later pages are of the report that it began, whatever others ask, while it's one of the latest 64 readers.
+- A report takes one of the team's tokens, and goes only to its sender. A datagram that has no good token, and isn't from a station's address, is answered by `denied` or not at all. That says nothing of how long a reply takes, or of someone who forges a station's address.
+- Only a token that was checked and found wrong is denied.
 
 **Panics**
 - No index, sum or range check in the relay's own code can fail. That leaves out counters, and four assumptions that are checked at run time and marked by `panic`.
@@ -101,7 +102,7 @@ These start from datagrams that have been parsed, and from what the token check,
 ## What's only tested
 Besides the jobs named above: reading the settings, checking a token, keeping tokens out of the log, accepting a good `hello` or `report`, rate limits, parsing, passing probes and echoes on, the `impossible` reply, sending a page once it's been chosen, the pace of the rounds, giving the history every round, rotating partners, how well the verdict tells a wandering clock from chance, that a whole page fits in a datagram, answering from the address that was dialed, and the client.
 
-The scripts in test/ run the built relay on a bad network, with 64 stations and a full history, and frozen while it holds a datagram. The last checks the real holds to a millisecond.
+The scripts in test/ run the built relay on a bad network, with 64 stations, a full history and two readers, and frozen while it holds a datagram. The last checks the real holds to a millisecond.
 
 ## The code
 | In src/ | What it does |

@@ -1,8 +1,9 @@
 // Finds the links whose offsets don't add up around a loop.
 //
-// Whatever the clocks do, the offsets around a triangle sum to zero, so anything left over is an
-// error in a link. One loop can't say which of its three. A link that fails in all of its loops,
-// while its neighbors pass in others, is the likely one.
+// At any one instant, the offsets around a triangle sum to zero. So what's left over is an error in
+// a link, or the clocks' drift between the three exchanges, which the tolerance has to cover. One
+// loop can't say which of its three links is at fault. One that fails in all of its loops, while
+// its neighbors pass in others, is the likely one.
 part loops_spec, proofs/loops
 
 import ./round { Comparison }
