@@ -1,4 +1,5 @@
 // What the team is told about clocks and networks whose true behavior is known.
+import random
 import server/scenarios
 import ./site { Conditions, with_site }
 
@@ -6,6 +7,8 @@ with scenarios
 
 const trio: List<Text> = ["ann", "bob", "cy"]
 const cy = 2
+
+fn numbered(count: Size) -> List<Text> { List.filled_by(count, i => "s{i.zero_pad(2)}") }
 
 // Plays 60 rounds, in which only cy's conditions change, and returns the report.
 fn report_when_cy_alternates(even: Conditions, odd: Conditions) -> List<Text> {
@@ -31,4 +34,21 @@ test "a perfect clock isn't named because its way to the relay varies" {
   lines = report_when_cy_alternates(Conditions {}, Conditions { to_relay: 4ms })
   expect lines[1].starts_with("clock cy 2.82e-3 samples=58 present")
   expect lines[0] == "verdict none"
+}
+
+test "a perfect clock isn't named, whichever ways a passing load slows its path" (seed: Int) {
+  (to_relay, from_relay) = each((1, 0), (0, 1), (3, 1), (1, 2), (1, 1))
+  var rng = random.new(seed)
+  count = 3 + rng.below(3)
+  victim = rng.below(count)
+  most = 10.pow(1 + rng.below(4))
+  with_site(numbered(count), site => {
+    for _ in 0..100 {
+      load = 1us * rng.below(most)
+      slowed = Conditions { to_relay: load * to_relay, from_relay: load * from_relay }
+      site.play_round(station => if station == victim { slowed } else { Conditions {} })
+    }
+
+    expect site.report()[0] == "verdict none"
+  })
 }

@@ -8,6 +8,9 @@ import ./main
 // What a station's clock and its path to the relay do in one round.
 pub data Conditions { ahead: Duration = 0s, to_relay: Duration = 0s, from_relay: Duration = 0s }
 
+// Each way takes this long, beside what its two stations' conditions add.
+const least_transit = 1ms
+
 // A station is known by its position in `names`.
 pub type Site { names: List<Text>, sockets: List<net.Socket>, team: net.Socket }
 
@@ -15,13 +18,12 @@ fn token(name: Str) -> Text { "the-secret-token-of-{name}" }
 
 // The interval is 1 s. The stations dial in during the relay's first round, which is idle.
 pub fn with_site(names: [Text], scene: fn(Site)) {
+  sim.set_max_delay(0ms)  // The stamps are made up, so the relay's holds mustn't vary.
   stations = names.map(name => "{name}:{token(name)}").join(",")
   scenarios.run(
     main.main,
     settings: ["--listen", "127.0.0.1:8090", "STATIONS={stations}", "TEAM=tess:{token("tess")}"],
     () => {
-      // The stamps are made up, and have no room for a hold.
-      sim.set_max_delay(0ms)
       site = Site { names: copy names, sockets: names.map(_ => connect()), team: connect() }
       site.dial_in()
       scene(site)
@@ -64,13 +66,13 @@ pub fn Site.play_round(self, conditions: fn(Int) -> Conditions) {
 
   for (id, opener, responder) in starts {
     (near, far) = (conditions(opener), conditions(responder))
-    probe_arrives = near.to_relay + far.from_relay
+    probe_arrives = least_transit + near.to_relay + far.from_relay
     echo_leaves = probe_arrives + 10us
-    echo_arrives = echo_leaves + far.to_relay + near.from_relay
+    echo_arrives = echo_leaves + least_transit + far.to_relay + near.from_relay
     (one, other) = (@sockets[opener], @sockets[responder])
     _ = pass(one, "probe {id} {near.stamp(0s)}", other)
     _ = pass(other, "echo {id} {far.stamp(probe_arrives)} {far.stamp(echo_leaves)}", one)
-    _ = pass(one, "done {id} {near.stamp(echo_arrives)}", one)
+    expect pass(one, "done {id} {near.stamp(echo_arrives)}", one).starts_with("offset ")
     _ = receive(other)
   }
 
