@@ -6,9 +6,6 @@
   ppm fast, and opened its exchange 18 s late in a 40 s round, put its loop out by 1.8 ms. The
   offsets could be moved to one instant by each link's rate, but a loop would then need two rounds
   in a row.
-- **Should a verdict allow for the network?** An exchange's delay isn't used. A perfect clock whose
-  path to the relay varied by 5 ms from round to round was named as wandering. Slow exchanges could
-  be left out, or a verdict withheld if the delays could explain it, at the cost of fewer verdicts.
 - **Should one jump be left out?** It counts like any other sample, even if the station moved, and
   so may have another clock. It can put its clock first, without a verdict, and hide a wandering
   clock for 1,000 rounds. A step of 1 s hid a swing of 1 ms. Leaving it out would hide real jumps.
@@ -44,6 +41,7 @@
 7. One address is never two stations, so one clock can't be two corners of a triangle.
 8. Only the team gets reports. A stranger is told nothing but `denied`.
 9. I can finish reading a report while up to 63 others read theirs.
+10. My clock is never named unless it's over three times as unsteady as its own path.
 
 ## Other rules
 - A plan of triangles lasts eight rounds, and a newcomer waits for the next. If the stations don't
@@ -56,5 +54,6 @@
 - The relay doesn't refuse a token that has a space or is too long to send, but the client does.
 - The sample client gives up on a report that changes five times while it's being read.
 - A negative estimate blocks a verdict just as a positive one of the same size would.
+- A clock is compared with its path before either variance is rounded.
 - If the relay's own date is changed while a datagram is queued, that one hold is mistimed. Its
   exchange may then be lost, be `impossible`, or give an offset that's out by half the error.

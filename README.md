@@ -23,9 +23,9 @@ It prints something like this:
 
 ```
 verdict wandering cy
-clock cy 8.10e-3 samples=94 present
-clock bob unresolved samples=94 present
-clock ann unresolved samples=94 present
+clock cy 7.86e-3 samples=93 present path=2.75e-4
+clock ann 9.51e-5 samples=93 present path=5.48e-4
+clock bob unresolved samples=93 present path=4.15e-4
 ```
 
 | Setting | Meaning |
@@ -41,11 +41,12 @@ Use random tokens of 16 to 500 bytes, with no spaces. Nothing is encrypted, so k
 ## The report
 It covers the last 1,000 rounds, and a restart empties it.
 
-- `verdict wandering NAME` names a clock that's over three times as unsteady as any other, with an estimate over four standard errors above zero. That usually takes about 50 samples. Otherwise it's `verdict none`.
-- `clock NAME VALUE samples=N present` (or `absent`) lines have the least steady first. The value is the clock's own Allan deviation over one interval, by the three-cornered hat in its covariance form. It's `unresolved` if the estimate is negative, which is common for a good clock beside a much worse one. It's `unmeasured` until the clock has a sample, which is a triangle that closed in three rounds in a row.
+- `verdict wandering NAME` names a clock that's over three times as unsteady as any other and as its own path, with an estimate over four standard errors above zero. That usually takes about 50 samples. Otherwise it's `verdict none`.
+- `clock NAME VALUE samples=N present path=VALUE` (or `absent`) lines have the least steady first. The value is the clock's own Allan deviation over one interval, by the three-cornered hat in its covariance form. It's `unresolved` if the estimate is negative, which is common for a good clock beside a much worse one. It's `unmeasured` until the clock has a sample, which is a triangle that closed in three rounds in a row.
+  - `path` is how unsteady the station's path to the relay is. It's worked out and written as the clock's value is, from the same samples, with half of each exchange's DELAY in place of its offset. A change that slows both of the clock's links counts as positive. An `unresolved` path blocks a verdict just as a positive one of the same size would, and one that's long but steady blocks nothing.
 - `link NAME NAME failed=N passed=N miss_ps=N` lines list each link of a loop that was out by more than the tolerance in three of its latest five rounds. They count the link's loops that fail and pass, and give the largest miss. The likeliest culprit is first: the link that passes in the fewest loops, then the one that fails in the most, and then by name. It takes a fourth station to tell a loop's three links apart.
 
-If a station's path to the relay is always slower one way, its offsets are out by half the difference. That cancels around every loop, so no report can show it. A passing delay that hits both of a station's exchanges in a round looks just like a change in its clock. With the sample client's software stamps, that's tens of microseconds, but on a busy path it can get a steady clock named. A loop is also out by however far a clock drifts between its exchanges, which can be half an interval apart, so allow for that in `--tolerance`.
+If a station's path to the relay is always slower one way, its offsets are out by half the difference. That cancels around every loop, so no report can show it. A passing delay on one way moves the clock's value just as a change in the clock would, but it moves `path` as much, so the clock isn't named. A path that slows one way just as it quickens the other can't be seen, since its delay stays the same, and that can get a steady clock named. A loop is also out by however far a clock drifts between its exchanges, which can be half an interval apart, so allow for that in `--tolerance`.
 
 ## The protocol
 A datagram is one line of words, of at most 512 bytes. Stamps are whole nanoseconds from 0 to 2^63 - 1, from any epoch. A station needs no memory, and never resends: what's lost is measured again next round. src/client/station.stet is a whole one.
@@ -80,11 +81,11 @@ These start from datagrams that have been parsed, and from what the token check,
 - A round has only triangles of stations that are present, and has at least one if three are. A new plan has all of them. A station that's present with two others for eight rounds in a row is in a triangle in one of those rounds. Sending each side's `start` is only tested.
 
 **The ranking**
-- There's one sample for each time that a triangle closed in three rounds in a row, at rising times. It has each link's change of rate, to within 2 parts in 10^18, and that's exactly 0 for clocks that are only wrong or steadily fast.
+- There's one sample for each time that a triangle closed in three rounds in a row, at rising times. It has each link's change of rate, to within 2 parts in 10^18, and that's exactly 0 for clocks that are only wrong or steadily fast. It has the same for half of each link's delay, and no delay gets a sample left out.
 - Where a sample's three changes add up to zero, a clock's share is what the three-cornered hat gives. A sample adds nothing to two clocks whose link was steady, whatever the third did.
-- A clock's estimate is half the mean of its shares, rounded down. The square root that makes that a deviation is a library's, which is only tested.
+- A clock's estimate is half the mean of its shares, rounded down. So is its path's, whose share in each of those samples is the product of the changes in its two links' half delays. The square root that makes that a deviation is a library's, which is only tested.
 - Each clock that has a sample is ranked once, with the least steady first. No clock is ranked or singled out unless it was in a triangle that closed.
-- A clock is singled out just when its estimate is positive, over nine times the size of every other, positive or negative, and over four standard errors. A standard error here is measured around zero, so a verdict takes more than 16 samples in which the clock's share isn't 0.
+- A clock is singled out just when its estimate is positive, over nine times the size of every other and of its own path's, positive or negative, and over four standard errors. A standard error here is measured around zero, so a verdict takes more than 16 samples in which the clock's share isn't 0.
 
 **Links**
 - A link is listed just when one of its loops was out by more than the tolerance in three of the latest five rounds in which it closed. Its counts, its largest miss and the order are as described above. That the first is really the culprit is only tested.
@@ -100,7 +101,7 @@ These start from datagrams that have been parsed, and from what the token check,
 - No index, sum or range check in the relay's own code can fail. That leaves out counters, and four assumptions that are checked at run time and marked by `panic`.
 
 ## What's only tested
-Besides the jobs named above: reading the settings, checking a token, keeping tokens out of the log, accepting a good `hello` or `report`, rate limits, parsing, passing probes and echoes on, the `impossible` reply, sending a page once it's been chosen, the pace of the rounds, giving the history every round, rotating partners, how well the verdict tells a wandering clock from chance, that a whole page fits in a datagram, answering from the address that was dialed, and the client.
+Besides the jobs named above: reading the settings, checking a token, keeping tokens out of the log, accepting a good `hello` or `report`, rate limits, parsing, passing probes and echoes on, the `impossible` reply, sending a page once it's been chosen, the pace of the rounds, giving the history every round, rotating partners, how well the verdict tells a wandering clock from chance or from a busy path, that a whole page fits in a datagram, answering from the address that was dialed, and the client.
 
 The scripts in test/ run the built relay on a bad network, with 64 stations, a full history and two readers, and frozen while it holds a datagram. The last checks the real holds to a millisecond.
 

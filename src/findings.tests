@@ -32,8 +32,20 @@ fn report_when_cy_alternates(even: Conditions, odd: Conditions) -> List<Text> {
 
 test "a perfect clock isn't named because its way to the relay varies" {
   lines = report_when_cy_alternates(Conditions {}, Conditions { to_relay: 4ms })
-  expect lines[1].starts_with("clock cy 2.82e-3 samples=58 present")
-  expect lines[0] == "verdict none"
+  expect lines[..2] == ["verdict none", "clock cy 2.82e-3 samples=58 present path=2.82e-3"]
+}
+
+test "a path that's long but steady blocks no verdict" {
+  far = Conditions { to_relay: 20ms, from_relay: 20ms }
+  lines = report_when_cy_alternates(far, Conditions { ..far, ahead: 2ms })
+  expect lines[..2] == ["verdict wandering cy", "clock cy 2.82e-3 samples=58 present path=0"]
+}
+
+test "a clock is named if it's over three times as unsteady as its path, and not otherwise" {
+  (ahead, value, verdict) = each((7ms, "9.89e-3", "wandering cy"), (5ms, "7.07e-3", "none"))
+  lines =
+    report_when_cy_alternates(Conditions {}, Conditions { ahead, to_relay: 2ms, from_relay: 2ms })
+  expect lines[..2] == ["verdict {verdict}", "clock cy {value} samples=58 present path=2.82e-3"]
 }
 
 test "a perfect clock isn't named, whichever ways a passing load slows its path" (seed: Int) {

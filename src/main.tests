@@ -329,10 +329,10 @@ test "only the team gets reports, and its tokens don't dial in" {
     expect send("stranger", "report {token("tess")}") == """
       report round=0 page=1 pages=1
       verdict none
-      clock ann unmeasured samples=0 absent
-      clock bob unmeasured samples=0 present
-      clock cy unmeasured samples=0 absent
-      clock di unmeasured samples=0 absent
+      clock ann unmeasured samples=0 absent path=unmeasured
+      clock bob unmeasured samples=0 present path=unmeasured
+      clock cy unmeasured samples=0 absent path=unmeasured
+      clock di unmeasured samples=0 absent path=unmeasured
 
       """
   })
@@ -430,9 +430,9 @@ test "exchanges become a ranking, and a loop that's out by more than the toleran
 
     // Bob's rate changed by 20 us in 10 s, and the deviation is that over the square root of 2.
     expect lines[2..5] == [
-      "clock bob 1.41e-6 samples=1 present",
-      "clock ann 0 samples=1 present",
-      "clock cy 0 samples=1 present",
+      "clock bob 1.41e-6 samples=1 present path=0",
+      "clock ann 0 samples=1 present path=0",
+      "clock cy 0 samples=1 present path=0",
     ]
     miss_ps = 1000 * miss - 500 * way_back
     links =
@@ -452,7 +452,7 @@ test "a round in which nothing closes still counts, and breaks a run of three" {
 
     wait(10s)
     report = send("stranger", "report {token("tess")}")
-    expect report.starts_with("report round=5 ") and report.count("unmeasured") == 4
+    expect report.starts_with("report round=5 ") and report.count("unmeasured samples=0") == 4
   })
 }
 

@@ -3,7 +3,7 @@ import ./round { Comparison }
 import ./station { Station, max_stations }
 import ./unsteadiness { Estimate, Sample }
 
-// To be singled out, a clock has to be this many times as unsteady as any other,
+// To be singled out, a clock has to be this many times as unsteady as any other, and as its path,
 const lead = 3
 
 // and its estimate has to be this many standard errors above zero.
@@ -22,6 +22,11 @@ pub fn rank(rounds: [List<Comparison>]) -> Ranking {
   // Nor is one singled out whose estimate is unresolved.
   claim if result.wandering is some(station) {
     any each in result.estimates { each.station == station and each.total.value() > 0 }
+  }
+
+  // Nor one that's no more than three times as unsteady as its own path, with no rounding.
+  claim if result.wandering is some(station) {
+    all.sum(each => each.exact_share(station)) > 9 * all.sum(each => each.exact_path_share(station))
   }
 
   // Each clock that has a sample is ranked once, by its own samples, with the least steady first.
@@ -86,14 +91,17 @@ pub spec fn is_ranked(estimates: [Estimate]) -> Bool {
   }
 }
 
-// Four standard errors and three times the deviation, both squared. Another clock's estimate has to
-// be beaten whichever its sign is.
+// Four standard errors and three times the deviation, both squared. The estimates of its path and
+// of another clock have to be beaten whichever their signs are.
 pub spec fn stands_out(clock: Estimate, all: [Estimate]) -> Bool {
   total = clock.total.value()
-  total > 0 and total * total > 16 * clock.squares.value() and every other in all {
-    other.station == clock.station
-      or -clock.exact_variance() < 9 * other.exact_variance() < clock.exact_variance()
-  }
+  total > 0
+    and total * total > 16 * clock.squares.value()
+    and -total < 9 * clock.path_total.value() < total
+    and every other in all {
+      other.station == clock.station
+        or -clock.exact_variance() < 9 * other.exact_variance() < clock.exact_variance()
+    }
 }
 
 fn singled_out(ranked: [Estimate]) -> Station? {
@@ -104,7 +112,9 @@ fn singled_out(ranked: [Estimate]) -> Station? {
   }
 
   worst = try ranked.first()
-  if is_certain(worst) and ranked[1..].all(other => is_far_above(worst, other)) {
+  if is_certain(worst)
+      and is_far_above_its_path(worst)
+      and ranked[1..].all(other => is_far_above(worst, other)) {
     worst.station
   } else {
     none
@@ -158,4 +168,9 @@ fn is_certain(estimate: Estimate) -> Bool {
 // A negative estimate is wrong by at least its own size, so that's the size that has to be beaten.
 fn is_far_above(estimate: Estimate, other: Estimate) -> Bool {
   estimate.variance().compare(other.variance().abs().mul_int(lead * lead)) > 0
+}
+
+// The two are from the same samples, so their totals compare as their variances would unrounded.
+fn is_far_above_its_path(estimate: Estimate) -> Bool {
+  estimate.total.compare(estimate.path_total.abs().mul_int(lead * lead)) > 0
 }

@@ -32,9 +32,10 @@ test "nobody is singled out among perfect clocks, or on the first few samples" {
 }
 
 // A station's estimate, with this variance and no spread.
-fn certain(station: Station, variance: Int) -> Estimate {
+fn certain(station: Station, variance: Int, path: Int = 0) -> Estimate {
   total = Integer.from_int(200 * variance)
-  Estimate { station, samples: 100, total, squares: Integer.from_int(400 * variance * variance) }
+  squares = Integer.from_int(400 * variance * variance)
+  Estimate { station, samples: 100, total, squares, path_total: Integer.from_int(200 * path) }
 }
 
 test "a negative estimate blocks a verdict just as a positive one of the same size would" {
@@ -43,6 +44,28 @@ test "a negative estimate blocks a verdict just as a positive one of the same si
     [certain(1, 0), certain(2, sign * 100)].sorted_by(other => -(other.total.to_int() else 0))
   expect singled_out([certain(0, 900)] + others) is none
   expect singled_out([certain(0, 901)] + others) == 0
+}
+
+test "a clock has to have over nine times its path's variance, whichever that one's sign is" {
+  path = each(100, -100)
+  others = [certain(1, 0), certain(2, 0)]
+  expect singled_out([certain(0, 900, path)] + others) is none
+  expect singled_out([certain(0, 901, path)] + others) == 0
+}
+
+test "rounding doesn't name a clock that's just three times as unsteady as its path" {
+  // The variances are 904.5 and 100.5.
+  clock = Estimate {
+    ..certain(0, 904),
+    total: Integer.from_int(180_900),
+    path_total: Integer.from_int(20_100),
+  }
+
+  expect singled_out([clock, certain(1, 0), certain(2, 0)]) is none
+}
+
+test "another clock's path blocks no verdict" {
+  expect singled_out([certain(0, 900), certain(1, 0, path: 9000), certain(2, 0)]) == 0
 }
 
 test "bad links that make one estimate very negative don't get another clock singled out" {

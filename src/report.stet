@@ -41,6 +41,11 @@ pub fn Report.page(self, number: Size) -> Text {
   if @pages.get(number - 1) is some(body) { heading + body } else { heading }
 }
 
+// What a clock's line says of its estimate.
+data Figures { value: Text, samples: Size, path: Text }
+
+const no_figures = Figures { value: "unmeasured", samples: 0, path: "unmeasured" }
+
 pub fn lines(roster: Roster, present: [Station], clocks: Ranking, links: [BadLink]) -> List<Text> {
   spec ranked = clocks.estimates
   spec unranked =
@@ -54,11 +59,11 @@ pub fn lines(roster: Roster, present: [Station], clocks: Ranking, links: [BadLin
   }
 
   claim every i, each in ranked {
-    result[1 + i] == clock_text(roster, present, each.station, deviation_text(each), each.samples)
+    result[1 + i] == clock_text(roster, present, each.station, figures_of(each))
   }
 
   claim every i, station in unranked {
-    result[1 + ranked.size + i] == clock_text(roster, present, station, "unmeasured", 0)
+    result[1 + ranked.size + i] == clock_text(roster, present, station, no_figures)
   }
 
   claim every i, bad in links {
@@ -68,7 +73,8 @@ pub fn lines(roster: Roster, present: [Station], clocks: Ranking, links: [BadLin
   // Whatever else is wrong with a report, a negative estimate isn't shown as a number.
   claim every i, each in ranked {
     if each.total.value() < 0 {
-      result[1 + i] == clock_text(roster, present, each.station, "unresolved", each.samples)
+      shown = Figures { ..figures_of(each), value: "unresolved" }
+      result[1 + i] == clock_text(roster, present, each.station, shown)
     }
   }
 
@@ -79,29 +85,25 @@ pub fn lines(roster: Roster, present: [Station], clocks: Ranking, links: [BadLin
   })
 
   for each in clocks.estimates {
-    all.push(clock_line(roster, present, each.station, deviation_text(each), each.samples))
+    all.push(clock_line(roster, present, each.station, figures_of(each)))
   }
 
   unmeasured =
     roster.stations().filter(station => not clocks.estimates.any(each => each.station == station))
-  all.append(unmeasured.map(station => clock_line(roster, present, station, "unmeasured", 0)))
+  all.append(unmeasured.map(station => clock_line(roster, present, station, no_figures)))
   all.append(links.map(bad => link_line(roster, bad)))
   all
 }
 
-spec fn clock_text(
-  roster: Roster,
-  present: [Station],
-  station: Station,
-  value: [u8],
-  samples: Int,
-) -> [u8] {
+spec fn clock_text(roster: Roster, present: [Station], station: Station, figures: Figures) -> [u8] {
   "clock ".bytes
     + roster.name_of(station)
     + " ".bytes
-    + value
-    + " samples={samples} ".bytes
-    + if present.has(station) { "present".bytes } else { "absent".bytes }
+    + figures.value.bytes
+    + " samples={figures.samples} ".bytes
+    + (if present.has(station) { "present".bytes } else { "absent".bytes })
+    + " path=".bytes
+    + figures.path.bytes
 }
 
 spec fn link_text(roster: Roster, bad: BadLink) -> [u8] {
@@ -119,24 +121,33 @@ fn link_line(roster: Roster, bad: BadLink) -> Text {
   "link {ends} failed={bad.failed} passed={bad.passed} miss_ps={bad.largest_miss}"
 }
 
-fn clock_line(
-  roster: Roster,
-  present: [Station],
-  station: Station,
-  value: Str,
-  samples: Size,
-) -> Text {
-  claim result == clock_text(roster, present, station, value, samples)
+fn clock_line(roster: Roster, present: [Station], station: Station, figures: Figures) -> Text {
+  claim result == clock_text(roster, present, station, figures)
 
+  Figures { value, samples, path } = figures
   presence = if present.has(station) { "present" } else { "absent" }
-  "clock {roster.name(station)} {value} samples={samples} {presence}"
+  "clock {roster.name(station)} {value} samples={samples} {presence} path={path}"
 }
 
-fn deviation_text(estimate: Estimate) -> Text {
-  claim if estimate.total.value() < 0 { result == "unresolved" }
-  claim if estimate.deviation() is some(parts) { result == scientific_text(parts.value()) }
+fn figures_of(estimate: Estimate) -> Figures {
+  claim result.value == deviation_text(estimate.deviation())
+  claim result.samples == estimate.samples
+  claim result.path == deviation_text(estimate.path_deviation())
+  claim if estimate.total.value() < 0 { result.value == "unresolved" }
+  claim if estimate.path_total.value() < 0 { result.path == "unresolved" }
 
-  scientific(estimate.deviation() else return "unresolved")
+  Figures {
+    value: deviation_text(estimate.deviation()),
+    samples: estimate.samples,
+    path: deviation_text(estimate.path_deviation()),
+  }
+}
+
+fn deviation_text(deviation: big.Nat?) -> Text {
+  claim if deviation is none { result == "unresolved" }
+  claim if deviation is some(parts) { result == scientific_text(parts.value()) }
+
+  scientific(deviation else return "unresolved")
 }
 
 // Writes a number of parts per 10^18 as a plain ratio, by its first three digits.

@@ -1,23 +1,29 @@
 import big { Integer }
 import ./triangle { Link }
 
-fn estimate(station: Station, total: Int) -> Estimate {
-  Estimate { station, samples: 2, total: Integer.from_int(total), squares: Integer.from_int(0) }
+fn estimate(station: Station, total: Int, path_total: Int) -> Estimate {
+  Estimate {
+    station,
+    samples: 2,
+    total: Integer.from_int(total),
+    squares: Integer.from_int(0),
+    path_total: Integer.from_int(path_total),
+  }
 }
 
 test "a report has the verdict, every clock, and then the bad links" {
   clocks = Ranking {
-    estimates: [estimate(1, 4_000_000_000_000), estimate(3, 0), estimate(0, -1)],
+    estimates: [estimate(1, 4_000_000_000_000, 0), estimate(3, 0, -1), estimate(0, -1, 3600)],
     wandering: 1,
   }
 
   links = [BadLink { link: Link { low: 0, high: 3 }, failed: 2, passed: 1, largest_miss: 500 }]
   expect lines(Roster.new(["di", "cy", "bob", "ann"]), [0, 1], clocks, links) == [
     "verdict wandering bob",
-    "clock bob 1.00e-12 samples=2 present",
-    "clock di 0 samples=2 absent",
-    "clock ann unresolved samples=2 present",
-    "clock cy unmeasured samples=0 absent",
+    "clock bob 1.00e-12 samples=2 present path=0",
+    "clock di 0 samples=2 absent path=unresolved",
+    "clock ann unresolved samples=2 present path=3.00e-17",
+    "clock cy unmeasured samples=0 absent path=unmeasured",
     "link ann di failed=2 passed=1 miss_ps=500",
   ]
 }

@@ -4,6 +4,9 @@
 // the mean product of the changes on its two links is its own variance, and the other clocks' parts
 // average away. This is the three-cornered hat in its covariance form (Groslambert's). Where loops
 // add up it equals the usual (AB + AC - BC) / 2, but it doesn't charge a link's noise to a clock.
+//
+// A delay on one way of a station's path moves both of its offsets too. But it also shows in the
+// exchanges' delays, which a clock's change doesn't, so those give the path an estimate of its own.
 import big { Integer }
 import ./exchange { Reading }
 import ./round { Comparison }
@@ -14,7 +17,10 @@ import ./triangle { Triangle }
 type Rate = i128 where -(1 << 120) <= it <= 1 << 120
 
 // How much each side's rate changed, over three rounds in a row.
-pub data Sample { triangle: Triangle, ab: Rate, bc: Rate, ca: Rate }
+pub data Changes { ab: Rate, bc: Rate, ca: Rate }
+
+// `paths` has half of each exchange's delay in place of its offset.
+pub data Sample { triangle: Triangle, offsets: Changes, paths: Changes }
 
 // Uses the real times between the readings, so a round that's late doesn't make a fast clock look
 // unsteady. Returns none unless the times are in order.
@@ -49,22 +55,57 @@ proof fn quotients_differ(a: Int, m: Int, b: Int, n: Int) {
   claim if b * m == a * n { b / n == a / m }
 }
 
-fn sample(first: Comparison, second: Comparison, third: Comparison) -> Sample? {
-  require first.triangle == third.triangle, second.triangle == third.triangle
+fn changes(first: Comparison, second: Comparison, third: Comparison) -> Changes? {
   spec ab = rate_change(first.ab, second.ab, third.ab)
   spec bc = rate_change(first.bc, second.bc, third.bc)
   spec ca = rate_change(first.ca, second.ca, third.ca)
   claim match result {
-    some(made) =>
-      made.triangle == third.triangle and ab == made.ab and bc == made.bc and ca == made.ca
+    some(made) => ab == made.ab and bc == made.bc and ca == made.ca
     none => ab is none or bc is none or ca is none
+  }
+
+  Changes {
+    ab: try rate_change(first.ab, second.ab, third.ab),
+    bc: try rate_change(first.bc, second.bc, third.bc),
+    ca: try rate_change(first.ca, second.ca, third.ca),
+  }
+}
+
+// Puts half of each side's delay in place of its offset.
+fn as_paths(closed: Comparison) -> Comparison {
+  claim is_path_of(result.ab, closed.ab)
+  claim is_path_of(result.bc, closed.bc)
+  claim is_path_of(result.ca, closed.ca)
+
+  Comparison {
+    triangle: closed.triangle,
+    ab: Reading { ..closed.ab, offset: closed.ab.delay / 2 },
+    bc: Reading { ..closed.bc, offset: closed.bc.delay / 2 },
+    ca: Reading { ..closed.ca, offset: closed.ca.delay / 2 },
+  }
+}
+
+// A measured delay is a whole number of nanoseconds, so half of it is exact.
+spec fn is_path_of(path: Reading, side: Reading) -> Bool {
+  path.at == side.at and -1 <= side.delay - 2 * path.offset <= 1
+}
+
+fn sample(first: Comparison, second: Comparison, third: Comparison) -> Sample? {
+  require first.triangle == third.triangle, second.triangle == third.triangle
+  spec offsets = changes(first, second, third)
+  spec paths = changes(as_paths(first), as_paths(second), as_paths(third))
+
+  // No sample is left out because of its delays.
+  claim match result {
+    some(made) =>
+      made.triangle == third.triangle and offsets == made.offsets and paths == made.paths
+    none => offsets is none
   }
 
   Sample {
     triangle: third.triangle,
-    ab: try rate_change(first.ab, second.ab, third.ab),
-    bc: try rate_change(first.bc, second.bc, third.bc),
-    ca: try rate_change(first.ca, second.ca, third.ca),
+    offsets: try changes(first, second, third),
+    paths: try changes(as_paths(first), as_paths(second), as_paths(third)),
   }
 }
 
@@ -112,51 +153,73 @@ pub spec fn has_closed(triangle: Triangle, rounds: [List<Comparison>]) -> Bool {
   }
 }
 
-// The product of the changes on a corner's two links. One of them runs toward the corner and the
-// other away from it, so the sign is flipped.
+// The changes on the link that runs toward a corner, and on the one that runs away from it.
+fn Changes.beside(self, corner: Station, triangle: Triangle) -> (Rate, Rate) {
+  require triangle.has(corner)
+
+  if corner == triangle.a { return (@ca, @ab) }
+  if corner == triangle.b { return (@ab, @bc) }
+  (@bc, @ca)
+}
+
+// The product of the changes on a corner's two links. They run opposite ways, so the sign is
+// flipped.
 fn Sample.share(self, corner: Station) -> Integer {
   require @triangle.has(corner)
   claim result.value() == @exact_share(corner)
 
-  (toward, away) = if corner == @triangle.a {
-    (@ca, @ab)
-  } else if corner == @triangle.b {
-    (@ab, @bc)
-  } else {
-    (@bc, @ca)
-  }
-
+  (toward, away) = @offsets.beside(corner, @triangle)
   Integer.from_i128(-toward).mul(Integer.from_i128(away))
+}
+
+// A delay has no direction, so here the sign isn't flipped.
+fn Sample.path_share(self, corner: Station) -> Integer {
+  require @triangle.has(corner)
+  claim result.value() == @exact_path_share(corner)
+
+  (toward, away) = @paths.beside(corner, @triangle)
+  Integer.from_i128(toward).mul(Integer.from_i128(away))
 }
 
 // A station has no share in a sample of other clocks.
 pub spec fn Sample.exact_share(self, station: Station) -> Int {
-  if station == @triangle.a { return -@ca * @ab }
-  if station == @triangle.b { return -@ab * @bc }
-  if station == @triangle.c { return -@bc * @ca }
+  if station == @triangle.a { return -@offsets.ca * @offsets.ab }
+  if station == @triangle.b { return -@offsets.ab * @offsets.bc }
+  if station == @triangle.c { return -@offsets.bc * @offsets.ca }
+  0
+}
+
+pub spec fn Sample.exact_path_share(self, station: Station) -> Int {
+  if station == @triangle.a { return @paths.ca * @paths.ab }
+  if station == @triangle.b { return @paths.ab * @paths.bc }
+  if station == @triangle.c { return @paths.bc * @paths.ca }
   0
 }
 
 // Where the loop adds up, a share is just what the usual three-cornered hat gives.
 pub proof fn is_the_three_cornered_hat(s: Sample) {
-  require s.ab + s.bc + s.ca == 0
+  require s.offsets.ab + s.offsets.bc + s.offsets.ca == 0
 
-  claim 2 * s.share(s.triangle.a).value() == s.ab * s.ab + s.ca * s.ca - s.bc * s.bc
-  claim 2 * s.share(s.triangle.b).value() == s.ab * s.ab + s.bc * s.bc - s.ca * s.ca
-  claim 2 * s.share(s.triangle.c).value() == s.bc * s.bc + s.ca * s.ca - s.ab * s.ab
+  spec ab = s.offsets.ab
+  spec bc = s.offsets.bc
+  spec ca = s.offsets.ca
+
+  claim 2 * s.share(s.triangle.a).value() == ab * ab + ca * ca - bc * bc
+  claim 2 * s.share(s.triangle.b).value() == ab * ab + bc * bc - ca * ca
+  claim 2 * s.share(s.triangle.c).value() == bc * bc + ca * ca - ab * ab
 }
 
 // If a clock agrees with either of the others, the third can do anything without harming it.
 pub proof fn a_steady_pair_is_not_blamed(s: Sample) {
-  claim if s.ab == 0 {
+  claim if s.offsets.ab == 0 {
     s.share(s.triangle.a).value() == 0 and s.share(s.triangle.b).value() == 0
   }
 
-  claim if s.bc == 0 {
+  claim if s.offsets.bc == 0 {
     s.share(s.triangle.b).value() == 0 and s.share(s.triangle.c).value() == 0
   }
 
-  claim if s.ca == 0 {
+  claim if s.offsets.ca == 0 {
     s.share(s.triangle.c).value() == 0 and s.share(s.triangle.a).value() == 0
   }
 }
@@ -166,8 +229,9 @@ pub proof fn a_steady_pair_is_not_blamed(s: Sample) {
 pub data Estimate {
   station: Station,
   samples: Size,
-  total: Integer,    // the sum of its shares
-  squares: Integer,  // the sum of their squares
+  total: Integer,       // the sum of its shares
+  squares: Integer,     // the sum of their squares
+  path_total: Integer,  // the sum of its path's shares, in the same samples
 } where samples > 0
 
 // Returns none if the station is in no sample.
@@ -178,17 +242,20 @@ pub fn estimate(station: Station, all: [Sample]) -> Estimate? {
   own = all.filter(each => each.triangle.has(station))
   if own.is_empty() { return none }
   var total = Integer.from_int(0), squares = Integer.from_int(0)
+  var path_total = Integer.from_int(0)
   for at, each in own {
     invariant total.value() == own[..at].sum(done => done.exact_share(station))
     invariant squares.value()
       == own[..at].sum(done => done.exact_share(station) * done.exact_share(station))
+    invariant path_total.value() == own[..at].sum(done => done.exact_path_share(station))
 
     share = each.share(station)
     total = total.add(share)
     squares = squares.add(share.mul(share))
+    path_total = path_total.add(each.path_share(station))
   }
 
-  Estimate { station, samples: own.size, total, squares }
+  Estimate { station, samples: own.size, total, squares, path_total }
 }
 
 // Whether the estimate counts each of its station's samples once, and nothing else.
@@ -196,26 +263,49 @@ pub spec fn Estimate.is_from(self, all: [Sample]) -> Bool {
   @samples == all.count(each => each.triangle.has(@station))
     and @total.value() == all.sum(each => each.exact_share(@station))
     and @squares.value() == all.sum(each => each.exact_share(@station) * each.exact_share(@station))
+    and @path_total.value() == all.sum(each => each.exact_path_share(@station))
 }
 
 // Half the mean of the shares, rounded down.
 pub spec fn Estimate.exact_variance(self) -> Int { @total.value().floor_div(2 * @samples) }
 
-// The Allan variance, in parts per 10^36. It's rounded down, so it's negative if the total is.
 pub fn Estimate.variance(self) -> Integer {
   claim (result.value() < 0) == (@total.value() < 0)
   claim result.value() == @exact_variance()
 
-  division = @total.div_rem_floor(Integer.from_int(2 * @samples)) else panic("samples isn't 0")
-  division.quotient
+  allan_variance(@total, @samples)
 }
 
-// The Allan deviation, in parts per 10^18. No clock can have a negative variance, so such an
-// estimate gives none, and not a zero that would pass for a perfect clock.
 pub fn Estimate.deviation(self) -> big.Nat? {
   claim (result is none) == (@total.value() < 0)
   claim if result is some(root) { root == @variance().magnitude.sqrt() }
 
-  variance = @variance()
+  allan_deviation(@total, @samples)
+}
+
+pub fn Estimate.path_deviation(self) -> big.Nat? {
+  claim (result is none) == (@path_total.value() < 0)
+  claim if result is some(root) {
+    root == allan_variance(@path_total, @samples).magnitude.sqrt()
+  }
+
+  allan_deviation(@path_total, @samples)
+}
+
+// In parts per 10^36. It's rounded down, so it's negative if the total is.
+fn allan_variance(total: Integer, samples: Size) -> Integer {
+  require samples > 0
+  claim result.value() == total.value().floor_div(2 * samples)
+
+  division = total.div_rem_floor(Integer.from_int(2 * samples)) else panic("samples isn't 0")
+  division.quotient
+}
+
+// In parts per 10^18. Nothing can have a negative variance, so such an estimate gives none, and not
+// a zero that would pass for perfect.
+fn allan_deviation(total: Integer, samples: Size) -> big.Nat? {
+  require samples > 0
+
+  variance = allan_variance(total, samples)
   if variance.negative { none } else { variance.magnitude.sqrt() }
 }

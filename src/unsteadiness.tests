@@ -53,6 +53,18 @@ test "a negative estimate has no deviation" {
   expect estimate(0, samples(rounds)) is some(made) and made.deviation() is none
 }
 
+test "a change that slows both of a clock's links is its path's, and one that's split is negative" {
+  (ab, bc, expected) = each((4000, 4000, "1414213562"), (4000, 0, "0"), (4000, -4000, "unresolved"))
+  var rounds = List.filled_by(3, second => round_at(second, 0, 0, 0))
+  for edit round in rounds { round[0].bc.delay = 9000 }
+  rounds[2][0].ab.delay += ab
+  rounds[2][0].bc.delay += bc
+  paths = [0, 1, 2].filter_map(station => estimate(station, samples(rounds)))
+  expect paths.map(made => made.path_deviation()?.decimal() else "unresolved")
+    == ["0", expected, "0"]
+  expect paths.all(made => made.total.is_zero())
+}
+
 test "a sample needs three rounds in a row, at rising times" {
   expect samples([]).is_empty()
   expect samples([round_at(0, 0, 0, 0), round_at(1, 0, 0, 0), [], round_at(3, 0, 0, 0)]).is_empty()
@@ -68,9 +80,14 @@ test "a sample follows its own triangle, wherever that is in each round" {
     rounds[second].insert(each(0, 1), steady)
   }
 
+  still = Changes { ab: 0, bc: 0, ca: 0 }
   expect samples(rounds).sorted_by(made => made.triangle.c) == [
-    Sample { triangle: corners, ab: 2_000_000, bc: -2_000_000, ca: 0 },
-    Sample { triangle: other, ab: 0, bc: 0, ca: 0 },
+    Sample {
+      triangle: corners,
+      offsets: Changes { ab: 2_000_000, bc: -2_000_000, ca: 0 },
+      paths: still,
+    },
+    Sample { triangle: other, offsets: still, paths: still },
   ]
 }
 
