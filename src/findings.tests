@@ -1,7 +1,8 @@
 // What the team is told about clocks and networks whose true behavior is known.
 import random
 import server/scenarios
-import ./site { Conditions, with_site }
+import ./site { Conditions, Site, with_site }
+import ./triangle { Link }
 
 with scenarios
 
@@ -62,5 +63,20 @@ test "a perfect clock isn't named, whichever ways a passing load slows its path"
     }
 
     expect site.report()[0] == "verdict none"
+  })
+}
+
+fn link_lines(site: Site) -> List<Text> { site.report().filter(line => line.starts_with("link ")) }
+
+test "a mended link leaves the report once each of its loops has had a plan" {
+  with_site(numbered(24), site => {
+    site.bad_links = [Link { low: 3, high: 7 }]
+    while not link_lines(site).any(line => line.starts_with("link s03 s07 failed=6 ")) {
+      site.play_steady_rounds(8)
+    }
+
+    site.bad_links = []
+    site.play_steady_rounds(56)
+    expect link_lines(site) == []
   })
 }

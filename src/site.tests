@@ -4,6 +4,7 @@ import sim
 import tasks
 import server/scenarios
 import ./main
+import ./triangle { Link }
 
 // What a station's clock and its path to the relay do in one round.
 pub data Conditions { ahead: Duration = 0s, to_relay: Duration = 0s, from_relay: Duration = 0s }
@@ -11,22 +12,30 @@ pub data Conditions { ahead: Duration = 0s, to_relay: Duration = 0s, from_relay:
 // Each way takes this long, beside what its two stations' conditions add.
 const least_transit = 1ms
 
-// A station is known by its position in `names`.
-pub type Site { names: List<Text>, sockets: List<net.Socket>, team: net.Socket }
+// A station is known by its position in the names, which are in order.
+pub data Start { id: Text, opener: Int, responder: Int }
+
+pub data Site {
+  names: List<Text>,
+  sockets: List<net.Socket>,
+  team: net.Socket,
+  bad_links: List<Link> = [],  // Each of these is out by 5 ms.
+  starts: List<Start> = [],    // the exchanges of the round that has just begun
+}
 
 fn token(name: Str) -> Text { "the-secret-token-of-{name}" }
 
 // The interval is 1 s. The stations dial in during the relay's first round, which is idle.
-pub fn with_site(names: [Text], scene: fn(Site)) {
+pub fn with_site(names: [Text], scene: fn(edit Site)) {
   sim.set_max_delay(0ms)  // The stamps are made up, so the relay's holds mustn't vary.
   stations = names.map(name => "{name}:{token(name)}").join(",")
   scenarios.run(
     main.main,
     settings: ["--listen", "127.0.0.1:8090", "STATIONS={stations}", "TEAM=tess:{token("tess")}"],
     () => {
-      site = Site { names: copy names, sockets: names.map(_ => connect()), team: connect() }
-      site.dial_in()
-      scene(site)
+      var site = Site { names: copy names, sockets: names.map(_ => connect()), team: connect() }
+      site.await_round()
+      scene(edit site)
     },
   )
 }
@@ -48,24 +57,29 @@ fn pass(from: net.Socket, line: Str, to: net.Socket) -> Text {
   receive(to) else panic("no reply to {line}")
 }
 
-fn Site.dial_in(self) {
+// Keeps the stations present, and waits for the next round to begin.
+fn Site.await_round(edit self) {
   for at, name in @names {
     expect pass(@sockets[at], "hello {token(name)}", @sockets[at]) == "welcome {name}\n"
   }
-}
 
-// Waits for the next round, and plays all of its exchanges.
-pub fn Site.play_round(self, conditions: fn(Int) -> Conditions) {
-  var starts = List<(Text, Int, Int)>()
+  @starts.clear()
   for opener, socket in @sockets {
-    while receive(socket, if starts.is_empty() { 2s } else { 1us }) is some(line) {
+    while receive(socket, if @starts.is_empty() { 2s } else { 1ms }) is some(line) {
       ["start", id, name] = line.words().list()[..] else panic("not a start: {line}")
-      starts.push((id, opener, @names.find_where(each => each == name) else panic("no {name}")))
+      responder = @names.find_where(each => each == name) else panic("no {name}")
+      @starts.push(Start { id, opener, responder })
     }
   }
+}
 
-  for (id, opener, responder) in starts {
-    (near, far) = (conditions(opener), conditions(responder))
+// Plays all of this round's exchanges, and waits for it to end.
+pub fn Site.play_round(edit self, conditions: fn(Int) -> Conditions) {
+  for start in @starts {
+    Start { id, opener, responder } = start
+    var near = conditions(opener), far = conditions(responder)
+    if @bad_links.any(bad => (bad.low, bad.high) == (opener, responder)) { far.ahead += 5ms }
+    if @bad_links.any(bad => (bad.high, bad.low) == (opener, responder)) { near.ahead += 5ms }
     probe_arrives = least_transit + near.to_relay + far.from_relay
     echo_leaves = probe_arrives + 10us
     echo_arrives = echo_leaves + least_transit + far.to_relay + near.from_relay
@@ -76,15 +90,17 @@ pub fn Site.play_round(self, conditions: fn(Int) -> Conditions) {
     _ = receive(other)
   }
 
-  @dial_in()
+  @await_round()
+}
+
+pub fn Site.play_steady_rounds(edit self, rounds: Size) {
+  for _ in 0..rounds { @play_round(_ => Conditions {}) }
 }
 
 // What the clock reads, this long into an exchange.
 fn Conditions.stamp(self, elapsed: Duration) -> Int { (1h + elapsed + @ahead).micros() * 1000 }
 
-// Waits for the round to end, and returns the report's lines.
 pub fn Site.report(self) -> List<Text> {
-  _ = tasks.sleep(1s)
   var lines = List<Text>(), number = 0
   loop {
     number += 1
