@@ -80,3 +80,36 @@ test "a mended link leaves the report once each of its loops has had a plan" {
     expect link_lines(site) == []
   })
 }
+
+test "whichever links were bad, and for however long, each plan after a repair clears a loop" (
+  seed: Int,
+) {
+  var rng = random.new(seed)
+  count = 4 + rng.below(9)
+  with_site(numbered(count), site => {
+    for _ in 0..=rng.below(4) {
+      low = rng.below(count - 1)
+      site.bad_links.push(Link { low, high: low + 1 + rng.below(count - 1 - low) })
+    }
+
+    site.play_steady_rounds(8 + rng.below(60))
+    site.bad_links = []
+
+    // This finishes the plan that's under way.
+    site.play_steady_rounds(8 - site.rounds_played % 8)
+    for left in reverse 0..failing_loops(site) {
+      site.play_steady_rounds(8)
+      expect failing_loops(site) <= left
+    }
+
+    expect link_lines(site) == []
+  })
+}
+
+// Each is counted in the lines of its three links.
+fn failing_loops(site: Site) -> Int {
+  link_lines(site).sum(line => {
+    failed = line.words().get(3)?.strip_prefix("failed=")?.to_int()
+    failed else panic("no count in {line}")
+  }) / 3
+}

@@ -21,6 +21,7 @@ pub data Site {
   team: net.Socket,
   bad_links: List<Link> = [],  // Each of these is out by 5 ms.
   starts: List<Start> = [],    // the exchanges of the round that has just begun
+  rounds_played: Size = 0,
 }
 
 fn token(name: Str) -> Text { "the-secret-token-of-{name}" }
@@ -90,6 +91,7 @@ pub fn Site.play_round(edit self, conditions: fn(Int) -> Conditions) {
     _ = receive(other)
   }
 
+  @rounds_played += 1
   @await_round()
 }
 
