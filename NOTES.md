@@ -12,8 +12,6 @@
 - **Should the report count `impossible` exchanges?** Only the stations hear of them. A stopped clock
   is just `unmeasured`, and one whose ticks are longer than the transit time has few samples. With
   only three stations, that goes for the other two as well.
-- **Should a mended link be tried again soon?** A loop that failed is reported until it passes again,
-  or its rounds are too old. With 20 stations or more, its turn may not come within 1,000 rounds.
 - **Should `present` be current?** A report is made at most once a round, so its `present` and
   `absent` can be up to a round old, which at the longest interval is a day.
 - **May one token be in both STATIONS and TEAM?** It's accepted, so that station can read reports.
@@ -42,11 +40,15 @@
 8. Only the team gets reports. A stranger is told nothing but `denied`.
 9. I can finish reading a report while up to 63 others read theirs.
 10. My clock is never named unless it's over three times as unsteady as its own path.
+11. While its stations are present, a failing loop is tried again in its turn, and that costs no
+    station its place in a plan.
 
 ## Other rules
 - A plan of triangles lasts eight rounds, and a newcomer waits for the next. If the stations don't
   divide by three, one or two are in a second triangle.
-- When a station becomes absent, its triangles stop, and its partners wait for the next plan.
+- When a station becomes absent, its triangles stop, and its partners wait for the next plan. That
+  comes at once if no triangle is left, but an extra one keeps its plan going like any other.
+- Being a plan's extra triangle doesn't count as a turn in the ordinary rotation.
 - A station has one address. The latest `hello` wins, and a station that moves loses its unfinished
   exchanges. One whose address is taken by another is absent at once.
 - Every reply is from the address that was dialed, so a request that's broadcast gets none.

@@ -46,6 +46,8 @@ It covers the last 1,000 rounds, and a restart empties it.
   - `path` is how unsteady the station's path to the relay is. It's worked out and written as the clock's value is, from the same samples, with half of each exchange's DELAY in place of its offset. A change that slows both of the clock's links counts as positive. An `unresolved` path blocks a verdict just as a positive one of the same size would, and one that's long but steady blocks nothing.
 - `link NAME NAME failed=N passed=N miss_ps=N` lines list each link of a loop that was out by more than the tolerance in three of its latest five rounds. They count the link's loops that fail and pass, and give the largest miss. The likeliest culprit is first: the link that passes in the fewest loops, then the one that fails in the most, and then by name. It takes a fourth station to tell a loop's three links apart.
 
+A plan of triangles lasts eight rounds. Beside its ordinary ones, which rotate, each new plan takes one failing loop that it lacks and whose stations are present. That's the one that was last in a plan longest ago, with ties going by the stations' names. So if everyone is present, nothing is lost and no other link is bad, a mended link leaves the report within eight rounds for each of its failing loops, and eight more.
+
 If a station's path to the relay is always slower one way, its offsets are out by half the difference. That cancels around every loop, so no report can show it. A passing delay on one way moves the clock's value just as a change in the clock would, but it moves `path` as much, so the clock isn't named. A path that slows one way just as it quickens the other can't be seen, since its delay stays the same, and that can get a steady clock named. A loop is also out by however far a clock drifts between its exchanges, which can be half an interval apart, so allow for that in `--tolerance`.
 
 ## The protocol
@@ -79,6 +81,7 @@ These start from datagrams that have been parsed, and from what the token check,
 **Pairing**
 - An address is never two stations, and becomes one only by that station's token. A station that moves first loses its unfinished exchanges.
 - A round has only triangles of stations that are present, and has at least one if three are. A new plan has all of them. A station that's present with two others for eight rounds in a row is in a triangle in one of those rounds. Sending each side's `start` is only tested.
+- A new plan has all of its ordinary triangles, which leave nobody out, and at most one more, which is a failing loop that they lack. A failing loop whose stations are present is left out of a new plan only for one whose turn is sooner, and each triangle of the plan then goes to the back of that line. That the ordinary triangles rotate as they would with no extra ones is only tested.
 
 **The ranking**
 - There's one sample for each time that a triangle closed in three rounds in a row, at rising times. It has each link's change of rate, to within 2 parts in 10^18, and that's exactly 0 for clocks that are only wrong or steadily fast. It has the same for half of each link's delay, and no delay gets a sample left out.

@@ -1,8 +1,10 @@
 // What the team is told about clocks and networks whose true behavior is known.
 import random
 import server/scenarios
+import ./planner { Planner }
 import ./site { Conditions, Site, with_site }
-import ./triangle { Link }
+import ./station { Station }
+import ./triangle { Link, Triangle }
 
 with scenarios
 
@@ -68,16 +70,65 @@ test "a perfect clock isn't named, whichever ways a passing load slows its path"
 
 fn link_lines(site: Site) -> List<Text> { site.report().filter(line => line.starts_with("link ")) }
 
+// The relay's first round has a plan too, and plans' numbers go into the choice of triangles.
+fn after_idle_round() -> Planner {
+  var planner = Planner.new()
+  _ = planner.plan([])
+  planner
+}
+
+// Plays a plan's eight rounds. Each has to have the triangles that `ordinary` would have chosen
+// with no failing loops, and at most one other. Returns them all.
+fn play_plan(edit site: Site, edit ordinary: Planner) -> List<Triangle> {
+  var plan = ordinary.plan(List.filled_by(site.names.size, i => Station(i)))
+  expect Set.of(plan.flat_map(chosen => copy chosen.corners()[..])).size == site.names.size
+
+  var openers = site.starts.map(start => start.opener)
+  for chosen in plan {
+    for corner in chosen.corners() { openers.remove(openers.find(corner) else panic("left out")) }
+  }
+
+  if openers is [a, b, c] {
+    expect not plan.has(Triangle { a, b, c })
+    plan.push(Triangle { a, b, c })
+  }
+
+  sides = plan.flat_map(each => [(each.a, each.b), (each.b, each.c), (each.c, each.a)]).sorted()
+  for _ in 0..8 {
+    expect site.starts.map(start => (start.opener, start.responder)).sorted() == sides
+    site.play_steady_rounds(1)
+  }
+
+  plan
+}
+
 test "a mended link leaves the report once each of its loops has had a plan" {
+  set_time_limit(120s)
   with_site(numbered(24), site => {
+    var ordinary = after_idle_round()
     site.bad_links = [Link { low: 3, high: 7 }]
     while not link_lines(site).any(line => line.starts_with("link s03 s07 failed=6 ")) {
-      site.play_steady_rounds(8)
+      _ = play_plan(edit site, edit ordinary)
     }
 
     site.bad_links = []
-    site.play_steady_rounds(56)
+    for _ in 0..56 / 8 { _ = play_plan(edit site, edit ordinary) }
     expect link_lines(site) == []
+  })
+}
+
+test "a link that stays bad is listed first, and keeps no pair from meeting" {
+  with_site(numbered(6), site => {
+    var ordinary = after_idle_round(), met = Set<Link>(), sizes = Set<Int>()
+    site.bad_links = [Link { low: 1, high: 4 }]
+    for _ in 0..400 / 8 {
+      plan = play_plan(edit site, edit ordinary)
+      sizes.add(plan.size)
+      for chosen in plan { met.extend(chosen.links()) }
+    }
+
+    expect sizes == Set.of([2, 3]) and met.size == 15
+    expect link_lines(site)[0] == "link s01 s04 failed=4 passed=0 miss_ps=5000000000"
   })
 }
 

@@ -6,6 +6,7 @@ import ./readers { Readers }
 import ./report { Report }
 import ./roster { Roster }
 import ./round { Comparison }
+import ./triangle { Triangle }
 
 // Old rounds are dropped for all clocks at once. If each kept its own, a jump in one clock could
 // outlast that clock's record in its partners', and be blamed on them.
@@ -33,6 +34,16 @@ pub fn History.add_round(edit self, take closed: List<Comparison>) {
   if @rounds.size == rounds_kept { _ = @rounds.remove(0) }
   @rounds.push(closed)
   @rounds_ended += 1
+}
+
+pub fn History.failing_triangles(self) -> List<Triangle> {
+  claim every each: Triangle { result.has(each) == @is_failing(each) }
+
+  loops.failing_triangles(@rounds, @tolerance)
+}
+
+pub spec fn History.is_failing(self, triangle: Triangle) -> Bool {
+  loops.is_failing(triangle, @rounds, @tolerance)
 }
 
 // A reader's later pages are of the report that it began, so it can take its time over them. One

@@ -56,6 +56,14 @@ pub fn bad_links(rounds: [List<Comparison>], tolerance: i128) -> List<BadLink> {
   found
 }
 
+pub fn failing_triangles(rounds: [List<Comparison>], tolerance: i128) -> List<Triangle> {
+  claim every each: Triangle { result.has(each) == is_failing(each, rounds, tolerance) }
+
+  var loops = tally_loops(rounds, tolerance)
+  loops.retain((_, latest) => latest.failed >= majority)
+  loops.keys()
+}
+
 // Counts each link's loops.
 fn tally_links(rounds: [List<Comparison>], tolerance: i128) -> Map<Link, Tally> {
   claim every link: Link {

@@ -34,6 +34,7 @@ test "a loop may be out by the tolerance, and no more" {
 test "a loop fails if three of its latest five rounds do" (sums: [i8]) {
   misses = sums.last_items(5).count(sum => sum < -10 or sum > 10)
   expect is_reported(sums.map(sum => Int(sum))) == (misses >= 3)
+  expect failing_triangles(rounds_with(sums.map(sum => Int(sum))), 10).is_empty() == (misses < 3)
 }
 
 test "a link that's mended is no longer reported" {

@@ -43,7 +43,7 @@ spec fn with_older(newer: [Int], triangle: Triangle, round: [Comparison]) -> [In
   if closed.triangle == triangle and found.size < 5 { found + [miss_of(closed)] } else { found }
 }
 
-spec fn is_failing(triangle: Triangle, rounds: [List<Comparison>], tolerance: Int) -> Bool {
+pub spec fn is_failing(triangle: Triangle, rounds: [List<Comparison>], tolerance: Int) -> Bool {
   latest_misses(triangle, rounds).count(miss => miss > tolerance) >= 3
 }
 

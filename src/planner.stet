@@ -2,12 +2,17 @@
 import ./station { Station, is_rising }
 import ./triangle { Link, Triangle }
 
-// Remembers the number of the last plan that used each triangle and each link.
+// Remembers the number of the last plan that used each triangle and each link. Retries are kept
+// apart, so that they don't change how the ordinary triangles rotate.
 pub type Planner {
   plans: Int = 0,
   triangle_used: Map<Triangle, Int> = Map(),
   link_used: Map<Link, Int> = Map(),
+  retried: Map<Triangle, Int> = Map(),
 }
+  claim @plans >= 0
+  claim every _, number in @triangle_used { number <= @plans }
+  claim every _, number in @retried { number <= @plans }
 
 pub fn Planner.new() -> Planner { Planner {} }
 
@@ -16,6 +21,8 @@ pub fn Planner.plan(edit self, present: [Station]) -> List<Triangle> {
   require is_rising(present)
   claim every chosen in result { is_among(chosen, present) }
   claim if present.size >= 3 { covers(result, present) }
+  claim @plans == old @plans + 1
+  claim @has_planned(old self, result)
 
   @plans += 1
   var plan = List<Triangle>()
@@ -28,6 +35,53 @@ pub fn Planner.plan(edit self, present: [Station]) -> List<Triangle> {
   }
 
   plan
+}
+
+// Chooses a failing loop to add to the latest plan, so that a repair soon shows in the report.
+pub fn Planner.retry(
+  edit self,
+  plan: [Triangle],
+  present: [Station],
+  failing: [Triangle],
+) -> Triangle? {
+  // Of those that could be added, it's the one whose turn is first. That one then goes to the back.
+  claim if result is some(extra) {
+    failing.has(extra) and is_among(extra, present) and not plan.has(extra)
+  }
+
+  claim every each in failing {
+    if is_among(each, present) and not plan.has(each) {
+      result is some(extra) and (extra == each or (old self).is_sooner(extra, each))
+    }
+  }
+
+  claim @has_planned(old self, if result is some(extra) { [extra] } else { [] })
+  claim identical(self, Planner { ..old self, retried: @retried })
+
+  waiting =
+    failing.filter(each => each.corners().all(corner => present.has(corner)) and not plan.has(each))
+  extra = try waiting.min_by(each => (@last_planned(each), each.a, each.b, each.c))
+  @retried[extra] = @plans
+  extra
+}
+
+fn Planner.last_planned(self, triangle: Triangle) -> Int {
+  max(@triangle_used.get(triangle) else 0, @retried.get(triangle) else 0)
+}
+
+// Whether just these triangles have been noted as being in the latest plan.
+pub spec fn Planner.has_planned(self, before: Planner, chosen: [Triangle]) -> Bool {
+  every each: Triangle {
+    @last_planned(each) == if chosen.has(each) { @plans } else { before.last_planned(each) }
+  }
+}
+
+// Stations are numbered in the order of their names.
+pub spec fn Planner.is_sooner(self, one: Triangle, other: Triangle) -> Bool {
+  if @last_planned(one) != @last_planned(other) { return @last_planned(one) < @last_planned(other) }
+  if one.a != other.a { return one.a < other.a }
+  if one.b != other.b { return one.b < other.b }
+  one.c < other.c
 }
 
 pub spec fn is_among(chosen: Triangle, stations: [Station]) -> Bool {

@@ -73,8 +73,8 @@ pub fn Relay.serve(edit self) {
 // Exchanges get only the first half of a round, so that no two readings of a link are much closer
 // together than the interval. That would magnify the link's noise.
 fn Relay.start_round(edit self) {
-  claim before Schedule.next_round(_, given) {
-    last Roster.present returned present and given == present
+  claim before Schedule.next_round(_, given, history) {
+    identical(history, old @history) and (last Roster.present returned present and given == present)
   }
 
   claim before Round.new(given, deadline, _) {
@@ -86,7 +86,7 @@ fn Relay.start_round(edit self) {
   claim Schedule.next_round.calls.size == 1 and Round.new.calls.size == 1
   claim last Round.new returned made and @round == made
 
-  plan = @schedule.next_round(@roster.present(Clock.monotonic()))
+  plan = @schedule.next_round(@roster.present(Clock.monotonic()), @history)
   deadline = Clock.monotonic_micros() + @interval.micros() / 2
   @round = Round.new(plan, deadline, () => ExchangeId(clock.random_id(Int.max_value())))
   for side in @round.sides() {

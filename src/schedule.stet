@@ -1,4 +1,5 @@
 // Decides which triangles each round measures.
+import ./history { History }
 import ./planner { Planner, covers, is_among }
 import ./station { Station, is_rising }
 import ./triangle { Triangle }
@@ -12,9 +13,10 @@ pub type Schedule { planner: Planner, plan: List<Triangle> = [], rounds_left: Si
 pub fn Schedule.new() -> Schedule { Schedule { planner: Planner.new() } }
 
 // A newcomer waits for the next plan, so that one that comes and goes can't keep breaking this one.
-pub fn Schedule.next_round(edit self, present: [Station]) -> List<Triangle> {
+pub fn Schedule.next_round(edit self, present: [Station], history: History) -> List<Triangle> {
   require is_rising(present)
   spec surviving = (old @plan).filter(chosen => is_among(chosen, present))
+  spec is_kept = old @rounds_left > 0 and not surviving.is_empty()
   claim @plan == result
 
   // Nobody who is absent is paired, and no round is idle if three stations are present.
@@ -22,15 +24,48 @@ pub fn Schedule.next_round(edit self, present: [Station]) -> List<Triangle> {
   claim result.is_empty() == (present.size < 3)
 
   // A plan is kept for eight rounds, or while any of it can be. A new one leaves nobody out.
-  claim if old @rounds_left > 0 and not surviving.is_empty() {
+  claim if is_kept {
     result == surviving and @rounds_left == old @rounds_left - 1
   } else {
     @rounds_left == 7 and (present.size < 3 or covers(result, present))
   }
 
+  // A new plan has all of its ordinary triangles, and then at most one failing loop that they lack.
+  claim if not is_kept {
+    last Planner.plan returned ordinary
+      and (result == ordinary
+        or (result.last() is some(extra)
+          and result == ordinary + [extra]
+          and history.is_failing(extra)
+          and not ordinary.has(extra)))
+  }
+
+  // A failing loop whose stations are present is left out only for one whose turn is sooner.
+  claim every each: Triangle {
+    if not is_kept
+        and history.is_failing(each)
+        and is_among(each, present)
+        and not result.has(each) {
+      result.last() is some(extra)
+        and history.is_failing(extra)
+        and (old @planner).is_sooner(extra, each)
+    }
+  }
+
+  // Each triangle of a new plan goes to the back of that line, and nothing else moves in it.
+  claim if is_kept {
+    identical(@planner, old @planner)
+  } else {
+    @planner.has_planned(old @planner, result)
+  }
+
   @plan.retain(kept => kept.corners().all(corner => present.has(corner)))
   if @rounds_left == 0 or @plan.is_empty() {
     @plan = @planner.plan(present)
+    if @planner.retry(@plan, present, history.failing_triangles()) is some(extra) {
+      @plan.push(extra)
+    }
+
     @rounds_left = rounds_per_plan
   }
 
@@ -38,12 +73,13 @@ pub fn Schedule.next_round(edit self, present: [Station]) -> List<Triangle> {
   @plan
 }
 
-// Nothing calls this, which is here for its claim. Whoever else comes and goes, a station that's
-// present with two others for eight rounds in a row is in a triangle in one of them.
+// Nothing calls this, which is here for its claim. Whoever else comes and goes, and whichever loops
+// fail, a station that's present with two others for eight rounds in a row is in a triangle in one.
 pub fn leaves_nobody_out(
   edit schedule: Schedule,
   station: Station,
   rounds: [List<Station>],
+  histories: [History; 8],
 ) -> Bool {
   proved require rounds.size == 8
   proved require every present in rounds {
@@ -55,7 +91,9 @@ pub fn leaves_nobody_out(
   for waited, present in rounds {
     invariant waited + schedule.rounds_left < 8
 
-    if schedule.next_round(present).any(chosen => chosen.has(station)) { return true }
+    if schedule.next_round(present, histories[waited]).any(chosen => chosen.has(station)) {
+      return true
+    }
   }
 
   false
@@ -63,18 +101,18 @@ pub fn leaves_nobody_out(
 
 test "a plan lasts for eight rounds, and then takes in a newcomer" {
   var schedule = Schedule.new()
-  expect schedule.next_round([0, 1]).is_empty()
-  expect schedule.next_round([0, 1, 2]) == [Triangle { a: 0, b: 1, c: 2 }]
+  expect schedule.next_round([0, 1], History.new(0)).is_empty()
+  expect schedule.next_round([0, 1, 2], History.new(0)) == [Triangle { a: 0, b: 1, c: 2 }]
   for _ in 1..8 {
-    expect schedule.next_round([0, 1, 2, 3]) == [Triangle { a: 0, b: 1, c: 2 }]
+    expect schedule.next_round([0, 1, 2, 3], History.new(0)) == [Triangle { a: 0, b: 1, c: 2 }]
   }
 
-  expect schedule.next_round([0, 1, 2, 3]).any(chosen => chosen.has(3))
+  expect schedule.next_round([0, 1, 2, 3], History.new(0)).any(chosen => chosen.has(3))
 }
 
 test "a station that leaves ends its own triangle, and no other" {
   var schedule = Schedule.new()
-  _ = schedule.next_round([0, 1, 2, 3, 4, 5])
-  expect schedule.next_round([1, 2, 3, 4, 5]) == [Triangle { a: 3, b: 4, c: 5 }]
-  expect schedule.next_round([1, 2, 3]) == [Triangle { a: 1, b: 2, c: 3 }]
+  _ = schedule.next_round([0, 1, 2, 3, 4, 5], History.new(0))
+  expect schedule.next_round([1, 2, 3, 4, 5], History.new(0)) == [Triangle { a: 3, b: 4, c: 5 }]
+  expect schedule.next_round([1, 2, 3], History.new(0)) == [Triangle { a: 1, b: 2, c: 3 }]
 }

@@ -4,6 +4,7 @@ import sim
 import tasks
 import server/scenarios
 import ./main
+import ./station { Station }
 import ./triangle { Link }
 
 // What a station's clock and its path to the relay do in one round.
@@ -13,7 +14,7 @@ pub data Conditions { ahead: Duration = 0s, to_relay: Duration = 0s, from_relay:
 const least_transit = 1ms
 
 // A station is known by its position in the names, which are in order.
-pub data Start { id: Text, opener: Int, responder: Int }
+pub data Start { id: Text, opener: Station, responder: Station }
 
 pub data Site {
   names: List<Text>,
