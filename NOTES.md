@@ -9,9 +9,6 @@
 - **Should one jump be left out?** It counts like any other sample, even if the station moved, and
   so may have another clock. It can put its clock first, without a verdict, and hide a wandering
   clock for 1,000 rounds. A step of 1 s hid a swing of 1 ms. Leaving it out would hide real jumps.
-- **Should the report count `impossible` exchanges?** Only the stations hear of them. A stopped clock
-  is just `unmeasured`, and one whose ticks are longer than the transit time has few samples. With
-  only three stations, that goes for the other two as well.
 - **Should `present` be current?** A report is made at most once a round, so its `present` and
   `absent` can be up to a round old, which at the longest interval is a day.
 - **May one token be in both STATIONS and TEAM?** It's accepted, so that station can read reports.
@@ -42,6 +39,8 @@
 10. My clock is never named unless it's over three times as unsteady as its own path.
 11. While its stations are present, a failing loop is tried again in its turn, and that costs no
     station its place in a plan.
+12. An impossible exchange is counted once for each of its two ends, and never gets into an estimate
+    or a loop.
 
 ## Other rules
 - A plan of triangles lasts eight rounds, and a newcomer waits for the next. If the stations don't
@@ -51,6 +50,8 @@
 - Being a plan's extra triangle doesn't count as a turn in the ordinary rotation.
 - A station has one address. The latest `hello` wins, and a station that moves loses its unfinished
   exchanges. One whose address is taken by another is absent at once.
+- An exchange that was answered `impossible` is finished, so it still counts if one of its ends then
+  moves.
 - Every reply is from the address that was dialed, so a request that's broadcast gets none.
 - A station that has left stays in the ranking, as absent, until its samples are too old.
 - The relay doesn't refuse a token that has a space or is too long to send, but the client does.
