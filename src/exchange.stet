@@ -81,6 +81,7 @@ pub type Stage =
   | awaiting_echo(Probe)
   | awaiting_done(Probe, Echo)
   | complete(Reading)
+  | impossible
   | abandoned
 
 pub type Exchange {
@@ -110,7 +111,7 @@ pub fn Exchange.accept(edit self, from: Station, stamps: Stamps, hold: Hold) -> 
     }
     (:awaiting_done(probe, echo), :done(t4)) if from == @opener => {
       reading = measure(probe, echo, t4) else {
-        @stage = :abandoned
+        @stage = :impossible
         return :impossible
       }
 
@@ -139,7 +140,7 @@ pub spec fn is_step(
       after.stage == :awaiting_done(probe, Echo { t2, t3, hold }) and outcome == :pass_to(opener)
     (:awaiting_done(probe, echo), :done(t4)) if from == opener => match measure(probe, echo, t4) {
       some(reading) => after.stage == :complete(reading) and outcome == :measured(reading)
-      none => after.stage is :abandoned and outcome is :impossible
+      none => after.stage is :impossible and outcome is :impossible
     }
     else => after.stage == stage and outcome is :ignored
   }
@@ -154,10 +155,10 @@ pub fn Exchange.abandon(edit self, station: Station) {
   claim @opener == old @opener and @responder == old @responder
   claim @stage == if (old self).depends_on(station) { :abandoned } else { old @stage }
 
-  if @stage is :complete(_) { return }
+  if @stage is :complete(_) | :impossible { return }
   if station == @opener or station == @responder { @stage = :abandoned }
 }
 
 pub spec fn Exchange.depends_on(self, station: Station) -> Bool {
-  @stage is not :complete(_) and [@opener, @responder].has(station)
+  not (@stage is :complete(_) | :impossible) and [@opener, @responder].has(station)
 }

@@ -1,7 +1,7 @@
 // One round, in which the three sides of each planned triangle are measured at the same time.
 import ./exchange { Exchange, Hold, Outcome, Reading, RelayTime, Stamps }
 import ./station { Station }
-import ./triangle { Triangle }
+import ./triangle { Link, Triangle }
 
 // An id is random, so a datagram from an earlier round or an earlier run matches nothing.
 pub type ExchangeId = distinct Int
@@ -46,6 +46,26 @@ fn Attempt.comparison(self) -> Comparison? {
     bc: try @sides[1].exchange.reading(),
     ca: try @sides[2].exchange.reading(),
   }
+}
+
+fn Attempt.impossible_links(self) -> List<Link> {
+  claim every station: Station {
+    result.count(link => link.has(station)) == @impossible_count(station)
+  }
+
+  Triangle { a, b, c } = @triangle
+  var links = List<Link>()
+  if @sides[0].exchange.stage is :impossible { links.push(Link { low: a, high: b }) }
+  if @sides[1].exchange.stage is :impossible { links.push(Link { low: b, high: c }) }
+  if @sides[2].exchange.stage is :impossible { links.push(Link { low: a, high: c }) }
+  links
+}
+
+spec fn Attempt.impossible_count(self, station: Station) -> Int {
+  @sides.count(
+    side => side.exchange.stage is :impossible
+      and (side.exchange.opener == station or side.exchange.responder == station)
+  )
 }
 
 pub type Round { attempts: List<Attempt>, deadline: Int }
@@ -177,4 +197,14 @@ pub fn Round.comparisons(self) -> List<Comparison> {
   claim result.size == @attempts.count(attempt => attempt.comparison() is not none)
 
   @attempts.filter_map(attempt => attempt.comparison())
+}
+
+// A link that's in two triangles has an exchange in each, so it can be here twice.
+pub fn Round.impossible_links(self) -> List<Link> {
+  // Each exchange that was answered `impossible` counts once for each of its ends. No other counts.
+  claim every station: Station {
+    result.count(link => link.has(station)) == @attempts.sum(each => each.impossible_count(station))
+  }
+
+  @attempts.flat_map(attempt => attempt.impossible_links())
 }

@@ -52,3 +52,35 @@ test "giving up on a station spares what's finished, and other stations' exchang
   expect play(edit round, sides[1], 0) is :measured(_)
   expect play(edit round, sides[2], 0) == :ignored
 }
+
+type Fate = measured | impossible | lost | late | abandoned
+
+test "just the exchanges that were answered impossible are listed, and they close no triangle" {
+  var round = new_round(), expected = List<Link>()
+  fates = [each(Fate.all), each(Fate.all), each(Fate.all)]
+  for i, side in round.sides() {
+    Exchange { opener, responder, .. } = side.exchange
+    _ = round.accept(side.id, opener, :probe(0), at(0))
+
+    // This echo leaves before its probe came.
+    _ = round.accept(side.id, responder, :echo(5, if fates[i] is :measured { 5 } else { 4 }), at(0))
+    if fates[i] is :lost | :abandoned { continue }
+
+    // The last stamp comes twice.
+    ends = at(if fates[i] is :late { deadline + 1 } else { 0 })
+    for _ in 0..2 { _ = round.accept(side.id, opener, :done(0), ends) }
+    if fates[i] is :impossible {
+      expected.push(Link { low: min(opener, responder), high: max(opener, responder) })
+    }
+  }
+
+  // Giving up on a station changes nothing that was answered.
+  for i, side in round.sides() {
+    if fates[i] is not :abandoned { continue }
+    round.abandon(side.exchange.opener)
+    _ = round.accept(side.id, side.exchange.opener, :done(0), at(0))
+  }
+
+  expect round.impossible_links() == expected
+  expect round.comparisons().is_empty() == fates.any(fate => fate is not :measured)
+}
