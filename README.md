@@ -23,9 +23,9 @@ It prints something like this:
 
 ```
 verdict wandering cy
-clock cy 7.86e-3 samples=93 present path=2.75e-4
-clock ann 9.51e-5 samples=93 present path=5.48e-4
-clock bob unresolved samples=93 present path=4.15e-4
+clock cy 7.86e-3 samples=93 present path=2.75e-4 impossible=0
+clock ann 9.51e-5 samples=93 present path=5.48e-4 impossible=0
+clock bob unresolved samples=93 present path=4.15e-4 impossible=0
 ```
 
 | Setting | Meaning |
@@ -42,8 +42,9 @@ Use random tokens of 16 to 500 bytes, with no spaces. Nothing is encrypted, so k
 It covers the last 1,000 rounds, and a restart empties it.
 
 - `verdict wandering NAME` names a clock that's over three times as unsteady as any other and as its own path, with an estimate over four standard errors above zero. That usually takes about 50 samples. Otherwise it's `verdict none`.
-- `clock NAME VALUE samples=N present path=VALUE` (or `absent`) lines have the least steady first. The value is the clock's own Allan deviation over one interval, by the three-cornered hat in its covariance form. It's `unresolved` if the estimate is negative, which is common for a good clock beside a much worse one. It's `unmeasured` until the clock has a sample, which is a triangle that closed in three rounds in a row.
+- `clock NAME VALUE samples=N present path=VALUE impossible=N` (or `absent`) lines have the least steady first. The value is the clock's own Allan deviation over one interval, by the three-cornered hat in its covariance form. It's `unresolved` if the estimate is negative, which is common for a good clock beside a much worse one. It's `unmeasured` until the clock has a sample, which is a triangle that closed in three rounds in a row.
   - `path` is how unsteady the station's path to the relay is. It's worked out and written as the clock's value is, from the same samples, with half of each exchange's DELAY in place of its offset. A change that slows both of the clock's links counts as positive. An `unresolved` path blocks a verdict just as a positive one of the same size would, and one that's long but steady blocks nothing.
+  - `impossible` counts the exchanges that were answered `impossible` and had the station at either end, but not those that were lost, late or abandoned. It has no effect on the ranking or the verdict. A stopped clock shows here, in the exchanges that it opens. Both ends are counted, so with only three stations it ties with one partner.
 - `link NAME NAME failed=N passed=N miss_ps=N` lines list each link of a loop that was out by more than the tolerance in three of its latest five rounds. They count the link's loops that fail and pass, and give the largest miss. The likeliest culprit is first: the link that passes in the fewest loops, then the one that fails in the most, and then by name. It takes a fourth station to tell a loop's three links apart.
 
 A plan of triangles lasts eight rounds. Beside its ordinary ones, which rotate, each new plan takes one failing loop that it lacks and whose stations are present. That's the one that was last in a plan longest ago, with ties going by the stations' names. So if everyone is present, nothing is lost and no other link is bad, a mended link leaves the report within eight rounds for each of its failing loops, and eight more.
@@ -76,7 +77,7 @@ These start from datagrams that have been parsed, and from what the token check,
 - An offset is exact. Given the holds, and clocks that keep the relay's rate during the exchange, it's the true offset plus half the difference between the two ways' transit times, however long the holds were. A hold runs from the kernel's stamp to the relay's last reading of its clock before it passes the datagram on. If the date was put back to before that stamp, it runs from when the relay read the datagram. How close those times are to the truth is only tested.
 - An exchange takes its probe, echo and last stamp once each, in order and from the right station's address, and gives an offset only from those. A datagram changes only the exchange that has its id, and only if it arrived by the deadline, half an interval into the round. That ids don't repeat is left to chance, at 63 random bits each.
 - The offset that was measured is sent to each end that still has an address, with the right sign and name.
-- A triangle counts just when all three of its exchanges were complete.
+- A triangle counts just when all three of its exchanges were complete, and an impossible one never is. So it gets into no estimate or loop.
 
 **Pairing**
 - An address is never two stations, and becomes one only by that station's token. A station that moves first loses its unfinished exchanges.
@@ -94,7 +95,8 @@ These start from datagrams that have been parsed, and from what the token check,
 - A link is listed just when one of its loops was out by more than the tolerance in three of the latest five rounds in which it closed. Its counts, its largest miss and the order are as described above. That the first is really the culprit is only tested.
 
 **The report**
-- A new report is made from the latest 1,000 rounds that the history was given. Its lines have the verdict, each clock and each listed link, with the names and numbers that were found. A negative estimate is written as `unresolved`.
+- A new report is made from the latest 1,000 rounds that the history was given. Its lines have the verdict, each clock and each listed link, with the names and numbers that were found. A negative estimate, a clock's or its path's, is written as `unresolved`.
+- A station's `impossible` has one for each exchange in those rounds that it was an end of, and whose last stamp was taken and found impossible. No other exchange counts, and a later move takes none away.
 - The pages have each line once and in order. They have at most 1,100 bytes below the heading, unless a single line has more.
 - The page that's chosen is the one that was asked for. A reader's later pages are of the report that it began, whatever others ask, while it's one of the latest 64 readers.
 - A report takes one of the team's tokens, and goes only to its sender. A datagram that has no good token, and isn't from a station's address, is answered by `denied` or not at all. That says nothing of how long a reply takes, or of someone who forges a station's address.

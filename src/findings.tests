@@ -35,20 +35,23 @@ fn report_when_cy_alternates(even: Conditions, odd: Conditions) -> List<Text> {
 
 test "a perfect clock isn't named because its way to the relay varies" {
   lines = report_when_cy_alternates(Conditions {}, Conditions { to_relay: 4ms })
-  expect lines[..2] == ["verdict none", "clock cy 2.82e-3 samples=58 present path=2.82e-3"]
+  expect lines[..2]
+    == ["verdict none", "clock cy 2.82e-3 samples=58 present path=2.82e-3 impossible=0"]
 }
 
 test "a path that's long but steady blocks no verdict" {
   far = Conditions { to_relay: 20ms, from_relay: 20ms }
   lines = report_when_cy_alternates(far, Conditions { ..far, ahead: 2ms })
-  expect lines[..2] == ["verdict wandering cy", "clock cy 2.82e-3 samples=58 present path=0"]
+  expect lines[..2]
+    == ["verdict wandering cy", "clock cy 2.82e-3 samples=58 present path=0 impossible=0"]
 }
 
 test "a clock is named if it's over three times as unsteady as its path, and not otherwise" {
   (ahead, value, verdict) = each((7ms, "9.89e-3", "wandering cy"), (5ms, "7.07e-3", "none"))
   lines =
     report_when_cy_alternates(Conditions {}, Conditions { ahead, to_relay: 2ms, from_relay: 2ms })
-  expect lines[..2] == ["verdict {verdict}", "clock cy {value} samples=58 present path=2.82e-3"]
+  expect lines[..2]
+    == ["verdict {verdict}", "clock cy {value} samples=58 present path=2.82e-3 impossible=0"]
 }
 
 test "a perfect clock isn't named, whichever ways a passing load slows its path" (seed: Int) {
@@ -163,4 +166,30 @@ fn failing_loops(site: Site) -> Int {
     failed = line.words().get(3)?.strip_prefix("failed=")?.to_int()
     failed else panic("no count in {line}")
   }) / 3
+}
+
+test "a stopped clock shows in the counts of impossible exchanges, until its rounds are too old" {
+  set_time_limit(120s)
+  with_site(trio, site => {
+    for _ in 0..10 {
+      site.play_round(station => Conditions { is_stopped: station == cy })
+    }
+
+    expect site.report() == [
+      "verdict none",
+      "clock ann unmeasured samples=0 present path=unmeasured impossible=10",
+      "clock bob unmeasured samples=0 present path=unmeasured impossible=0",
+      "clock cy unmeasured samples=0 present path=unmeasured impossible=10",
+    ]
+
+    for (rounds, samples, count) in [(995, 993, 5), (5, 998, 0)] {
+      site.play_steady_rounds(rounds)
+      expect site.report() == [
+        "verdict none",
+        "clock ann 0 samples={samples} present path=0 impossible={count}",
+        "clock bob 0 samples={samples} present path=0 impossible=0",
+        "clock cy 0 samples={samples} present path=0 impossible={count}",
+      ]
+    }
+  })
 }

@@ -1,4 +1,4 @@
-// The triangles that closed in recent rounds, and the report that's made from them.
+// What recent rounds measured and found impossible, and the report that's made from them.
 import net
 import ./loops
 import ./ranking
@@ -6,7 +6,8 @@ import ./readers { Readers }
 import ./report { Report }
 import ./roster { Roster }
 import ./round { Comparison }
-import ./triangle { Triangle }
+import ./station { Station, max_stations }
+import ./triangle { Link, Triangle }
 
 // Old rounds are dropped for all clocks at once. If each kept its own, a jump in one clock could
 // outlast that clock's record in its partners', and be blamed on them.
@@ -16,23 +17,30 @@ const rounds_kept = 1000
 pub type History {
   tolerance: i128,
   rounds: List<List<Comparison>> = [],
+  impossible: List<List<Link>> = [],  // each of those rounds' impossible exchanges
   rounds_ended: Int = 0,
   latest: Frozen<Report>? = none,
   readers: Readers = Readers.new(),
 }
-  claim @rounds.size <= 1000
+  claim @rounds.size <= 1000 and @impossible.size == @rounds.size
   // So once another round has ended, the latest report can't pass for a current one.
   claim if @latest is some(made) { made.round <= @rounds_ended }
 
 pub fn History.new(tolerance: i128) -> History { History { tolerance } }
 
-pub fn History.add_round(edit self, take closed: List<Comparison>) {
+pub fn History.add_round(edit self, take closed: List<Comparison>, take impossible: List<Link>) {
   claim @rounds == (old @rounds).last_items(999) + [old closed]
+  claim @impossible == (old @impossible).last_items(999) + [old impossible]
   claim @rounds_ended == old @rounds_ended + 1
   claim @tolerance == old @tolerance and @latest == old @latest and @readers == old @readers
 
-  if @rounds.size == rounds_kept { _ = @rounds.remove(0) }
+  if @rounds.size == rounds_kept {
+    _ = @rounds.remove(0)
+    _ = @impossible.remove(0)
+  }
+
   @rounds.push(closed)
+  @impossible.push(impossible)
   @rounds_ended += 1
 }
 
@@ -44,6 +52,23 @@ pub fn History.failing_triangles(self) -> List<Triangle> {
 
 pub spec fn History.is_failing(self, triangle: Triangle) -> Bool {
   loops.is_failing(triangle, @rounds, @tolerance)
+}
+
+// Returns how many impossible exchanges each station was an end of.
+fn count_ends(impossible: [List<Link>]) -> [Int; max_stations] {
+  claim every station: Station {
+    result[station] == impossible.sum(round => round.count(link => link.has(station)))
+  }
+
+  var counts = [0; max_stations]
+  for round in impossible {
+    for link in round {
+      counts[link.low] += 1
+      counts[link.high] += 1
+    }
+  }
+
+  counts
 }
 
 // A reader's later pages are of the report that it began, so it can take its time over them. One
@@ -74,6 +99,7 @@ pub fn History.report_page(
             roster,
             roster.present(now),
             ranking.rank(@rounds),
+            count_ends(@impossible),
             loops.bad_links(@rounds, @tolerance),
           ),
         )
@@ -84,7 +110,8 @@ pub fn History.report_page(
     made
   } else {
     links = loops.bad_links(@rounds, @tolerance)
-    lines = report.lines(roster, roster.present(now), ranking.rank(@rounds), links)
+    impossible = count_ends(@impossible)
+    lines = report.lines(roster, roster.present(now), ranking.rank(@rounds), impossible, links)
     Frozen.of(Report.new(@rounds_ended, lines))
   }
 

@@ -250,6 +250,32 @@ test "both ends are told of stamps that can't be true" {
   })
 }
 
+test "an exchange counts as impossible just if it was answered so, and once its round has ended" {
+  with_relay(() => {
+    id = start_triangle()
+    _ = send("ann", "probe {id} 1000")
+    _ = send("bob", "echo {id} 0 500")
+    _ = receive("ann")
+    fate = each("answered", "answered and moved", "lost", "late", "moved")
+    if fate == "late" { wait(5s) }
+    if fate == "moved" { _ = send("di", "hello {token("bob")}") }
+    if fate != "lost" {
+      for _ in 0..2 { _ = send("ann", "done {id} 1001") }
+    }
+
+    if fate == "answered and moved" { _ = send("di", "hello {token("bob")}") }
+    expect impossible_counts() == ["0"; 4]
+    wait(10s)
+    count = if fate.starts_with("answered") { "1" } else { "0" }
+    expect impossible_counts() == [count, count, "0", "0"]
+  })
+}
+
+fn impossible_counts() -> List<Text> {
+  report = send("stranger", "report {token("tess")}")
+  report.lines().filter_map(line => Text(try line.cut_text(" impossible=").1))
+}
+
 test "a probe is ignored after half of its round, and in the next round" {
   with_relay(() => {
     id = start_triangle()
@@ -329,10 +355,10 @@ test "only the team gets reports, and its tokens don't dial in" {
     expect send("stranger", "report {token("tess")}") == """
       report round=0 page=1 pages=1
       verdict none
-      clock ann unmeasured samples=0 absent path=unmeasured
-      clock bob unmeasured samples=0 present path=unmeasured
-      clock cy unmeasured samples=0 absent path=unmeasured
-      clock di unmeasured samples=0 absent path=unmeasured
+      clock ann unmeasured samples=0 absent path=unmeasured impossible=0
+      clock bob unmeasured samples=0 present path=unmeasured impossible=0
+      clock cy unmeasured samples=0 absent path=unmeasured impossible=0
+      clock di unmeasured samples=0 absent path=unmeasured impossible=0
 
       """
   })
@@ -430,9 +456,9 @@ test "exchanges become a ranking, and a loop that's out by more than the toleran
 
     // Bob's rate changed by 20 us in 10 s, and the deviation is that over the square root of 2.
     expect lines[2..5] == [
-      "clock bob 1.41e-6 samples=1 present path=0",
-      "clock ann 0 samples=1 present path=0",
-      "clock cy 0 samples=1 present path=0",
+      "clock bob 1.41e-6 samples=1 present path=0 impossible=0",
+      "clock ann 0 samples=1 present path=0 impossible=0",
+      "clock cy 0 samples=1 present path=0 impossible=0",
     ]
     miss_ps = 1000 * miss - 500 * way_back
     links =

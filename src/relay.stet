@@ -55,8 +55,9 @@ pub fn Relay.serve(edit self) {
   claim never uses Roster.dial_in except [Relay.greet]
   claim never uses History.report_page except [Relay.send_report]
   claim never uses Round.new except [Relay.start_round]
-  claim before History.add_round(_, closed) {
-    last Round.comparisons returned found and found == closed
+  claim before History.add_round(_, closed, impossible) {
+    (last Round.comparisons returned found and found == closed)
+      and (last Round.impossible_links returned links and links == impossible)
   }
 
   // On a machine with several addresses, a plain reply may leave from one that wasn't dialed.
@@ -66,7 +67,7 @@ pub fn Relay.serve(edit self) {
     next_round = Clock.monotonic() + @interval
     @start_round()
     if not @handle_until(next_round) { return }
-    @history.add_round(@round.comparisons())
+    @history.add_round(@round.comparisons(), @round.impossible_links())
   }
 }
 

@@ -3,7 +3,7 @@ import big
 import ./loops { BadLink }
 import ./ranking { Ranking }
 import ./roster { Roster }
-import ./station { Station }
+import ./station { Station, max_stations }
 import ./unsteadiness { Estimate }
 
 // With its heading, a page is under 1,200 bytes, so no ordinary network has to fragment it.
@@ -46,7 +46,14 @@ data Figures { value: Text, samples: Size, path: Text }
 
 const no_figures = Figures { value: "unmeasured", samples: 0, path: "unmeasured" }
 
-pub fn lines(roster: Roster, present: [Station], clocks: Ranking, links: [BadLink]) -> List<Text> {
+// `impossible` has each station's count of impossible exchanges.
+pub fn lines(
+  roster: Roster,
+  present: [Station],
+  clocks: Ranking,
+  impossible: [Int; max_stations],
+  links: [BadLink],
+) -> List<Text> {
   spec ranked = clocks.estimates
   spec unranked =
     roster.stations().filter(station => not ranked.any(each => each.station == station))
@@ -59,11 +66,11 @@ pub fn lines(roster: Roster, present: [Station], clocks: Ranking, links: [BadLin
   }
 
   claim every i, each in ranked {
-    result[1 + i] == clock_text(roster, present, each.station, figures_of(each))
+    result[1 + i] == clock_text(roster, present, impossible, each.station, figures_of(each))
   }
 
   claim every i, station in unranked {
-    result[1 + ranked.size + i] == clock_text(roster, present, station, no_figures)
+    result[1 + ranked.size + i] == clock_text(roster, present, impossible, station, no_figures)
   }
 
   claim every i, bad in links {
@@ -74,7 +81,7 @@ pub fn lines(roster: Roster, present: [Station], clocks: Ranking, links: [BadLin
   claim every i, each in ranked {
     if each.total.value() < 0 {
       shown = Figures { ..figures_of(each), value: "unresolved" }
-      result[1 + i] == clock_text(roster, present, each.station, shown)
+      result[1 + i] == clock_text(roster, present, impossible, each.station, shown)
     }
   }
 
@@ -85,17 +92,25 @@ pub fn lines(roster: Roster, present: [Station], clocks: Ranking, links: [BadLin
   })
 
   for each in clocks.estimates {
-    all.push(clock_line(roster, present, each.station, figures_of(each)))
+    all.push(clock_line(roster, present, impossible, each.station, figures_of(each)))
   }
 
   unmeasured =
     roster.stations().filter(station => not clocks.estimates.any(each => each.station == station))
-  all.append(unmeasured.map(station => clock_line(roster, present, station, no_figures)))
+  all.append(
+    unmeasured.map(station => clock_line(roster, present, impossible, station, no_figures))
+  )
   all.append(links.map(bad => link_line(roster, bad)))
   all
 }
 
-spec fn clock_text(roster: Roster, present: [Station], station: Station, figures: Figures) -> [u8] {
+spec fn clock_text(
+  roster: Roster,
+  present: [Station],
+  impossible: [Int; max_stations],
+  station: Station,
+  figures: Figures,
+) -> [u8] {
   "clock ".bytes
     + roster.name_of(station)
     + " ".bytes
@@ -104,6 +119,7 @@ spec fn clock_text(roster: Roster, present: [Station], station: Station, figures
     + (if present.has(station) { "present".bytes } else { "absent".bytes })
     + " path=".bytes
     + figures.path.bytes
+    + " impossible={impossible[station]}".bytes
 }
 
 spec fn link_text(roster: Roster, bad: BadLink) -> [u8] {
@@ -121,12 +137,19 @@ fn link_line(roster: Roster, bad: BadLink) -> Text {
   "link {ends} failed={bad.failed} passed={bad.passed} miss_ps={bad.largest_miss}"
 }
 
-fn clock_line(roster: Roster, present: [Station], station: Station, figures: Figures) -> Text {
-  claim result == clock_text(roster, present, station, figures)
+fn clock_line(
+  roster: Roster,
+  present: [Station],
+  impossible: [Int; max_stations],
+  station: Station,
+  figures: Figures,
+) -> Text {
+  claim result == clock_text(roster, present, impossible, station, figures)
 
   Figures { value, samples, path } = figures
   presence = if present.has(station) { "present" } else { "absent" }
-  "clock {roster.name(station)} {value} samples={samples} {presence} path={path}"
+  count = impossible[station]
+  "clock {roster.name(station)} {value} samples={samples} {presence} path={path} impossible={count}"
 }
 
 fn figures_of(estimate: Estimate) -> Figures {

@@ -18,12 +18,14 @@ test "a report has the verdict, every clock, and then the bad links" {
   }
 
   links = [BadLink { link: Link { low: 0, high: 3 }, failed: 2, passed: 1, largest_miss: 500 }]
-  expect lines(Roster.new(["di", "cy", "bob", "ann"]), [0, 1], clocks, links) == [
+  var impossible = [0; max_stations]
+  for station in 0..4 { impossible[station] = 10 * station }
+  expect lines(Roster.new(["di", "cy", "bob", "ann"]), [0, 1], clocks, impossible, links) == [
     "verdict wandering bob",
-    "clock bob 1.00e-12 samples=2 present path=0",
-    "clock di 0 samples=2 absent path=unresolved",
-    "clock ann unresolved samples=2 present path=3.00e-17",
-    "clock cy unmeasured samples=0 absent path=unmeasured",
+    "clock bob 1.00e-12 samples=2 present path=0 impossible=10",
+    "clock di 0 samples=2 absent path=unresolved impossible=30",
+    "clock ann unresolved samples=2 present path=3.00e-17 impossible=0",
+    "clock cy unmeasured samples=0 absent path=unmeasured impossible=20",
     "link ann di failed=2 passed=1 miss_ps=500",
   ]
 }

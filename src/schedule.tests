@@ -5,16 +5,9 @@ import ./round { Comparison }
 // A history in which just these loops fail.
 fn history_of(failing: [Triangle]) -> History {
   side = Reading { offset: 1, delay: 0, at: 0 }
+  round = failing.map(triangle => Comparison { triangle, ab: side, bc: side, ca: side })
   var history = History.new(0)
-  for _ in 0..3 {
-    history.add_round(failing.map(triangle => Comparison {
-      triangle,
-      ab: side,
-      bc: side,
-      ca: side,
-    }))
-  }
-
+  for _ in 0..3 { history.add_round(round, []) }
   history
 }
 

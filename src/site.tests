@@ -8,7 +8,12 @@ import ./station { Station }
 import ./triangle { Link }
 
 // What a station's clock and its path to the relay do in one round.
-pub data Conditions { ahead: Duration = 0s, to_relay: Duration = 0s, from_relay: Duration = 0s }
+pub data Conditions {
+  ahead: Duration = 0s,
+  to_relay: Duration = 0s,
+  from_relay: Duration = 0s,
+  is_stopped: Bool = false,
+}
 
 // Each way takes this long, beside what its two stations' conditions add.
 const least_transit = 1ms
@@ -88,7 +93,8 @@ pub fn Site.play_round(edit self, conditions: fn(Int) -> Conditions) {
     (one, other) = (@sockets[opener], @sockets[responder])
     _ = pass(one, "probe {id} {near.stamp(0s)}", other)
     _ = pass(other, "echo {id} {far.stamp(probe_arrives)} {far.stamp(echo_leaves)}", one)
-    expect pass(one, "done {id} {near.stamp(echo_arrives)}", one).starts_with("offset ")
+    answer = pass(one, "done {id} {near.stamp(echo_arrives)}", one)
+    expect answer.starts_with(if near.is_stopped { "impossible " } else { "offset " })
     _ = receive(other)
   }
 
@@ -101,7 +107,9 @@ pub fn Site.play_steady_rounds(edit self, rounds: Size) {
 }
 
 // What the clock reads, this long into an exchange.
-fn Conditions.stamp(self, elapsed: Duration) -> Int { (1h + elapsed + @ahead).micros() * 1000 }
+fn Conditions.stamp(self, elapsed: Duration) -> Int {
+  (if @is_stopped { 1h } else { 1h + elapsed + @ahead }).micros() * 1000
+}
 
 pub fn Site.report(self) -> List<Text> {
   var lines = List<Text>(), number = 0

@@ -43,7 +43,8 @@ test "stations that all act at once lead the team to the wandering one" {
 test "a report of several pages is printed whole" {
   names = List.filled_by(64, i => "station-{i.zero_pad(2)}")
   with_relay(names, () => {
-    clocks = names.map(name => "clock {name} unmeasured samples=0 absent path=unmeasured\n")
+    clocks =
+      names.map(name => "clock {name} unmeasured samples=0 absent path=unmeasured impossible=0\n")
     expect report() == "verdict none\n" + clocks.join("")
   })
 }
