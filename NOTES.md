@@ -1,17 +1,6 @@
 # Notes
 
 ## Open questions about the spec
-- **Should a loop allow for drift?** Its three offsets are summed as they were measured, at slightly
-  different times. So a clock that's fast or wandering can get sound links listed. One that was 100
-  ppm fast, and opened its exchange 18 s late in a 40 s round, put its loop out by 1.8 ms. The
-  offsets could be moved to one instant by each link's rate, but a loop would then need two rounds
-  in a row.
-- **Should one jump be left out?** It counts like any other sample, even if the station moved, and
-  so may have another clock. It can put its clock first, without a verdict, and hide a wandering
-  clock for 1,000 rounds. A step of 1 s hid a swing of 1 ms. Leaving it out would hide real jumps.
-- **Should `present` be current?** A report is made at most once a round, so its `present` and
-  `absent` can be up to a round old, which at the longest interval is a day.
-- **May one token be in both STATIONS and TEAM?** It's accepted, so that station can read reports.
 - **It gives no protocol, and doesn't say who may dial in.** Each station has a token, and so does
   each member of the team. Datagrams are lines of text.
 - **What is a whole unit?** Stamps are in nanoseconds. An offset is half of a difference of stamps,
@@ -54,6 +43,7 @@
   moves.
 - Every reply is from the address that was dialed, so a request that's broadcast gets none.
 - A station that has left stays in the ranking, as absent, until its samples are too old.
+- A station that moves keeps its samples, so if it has another clock there, that counts as a jump.
 - The relay doesn't refuse a token that has a space or is too long to send, but the client does.
 - The sample client gives up on a report that changes five times while it's being read.
 - A negative estimate blocks a verdict just as a positive one of the same size would.

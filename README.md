@@ -36,12 +36,12 @@ clock bob unresolved samples=93 present path=4.15e-4 impossible=0
 | `STATIONS` | `name:token` pairs for up to 64 stations. A name has 1 to 32 letters, digits, dashes, underscores or dots |
 | `TEAM` | The same, for those who may read reports |
 
-Use random tokens of 16 to 500 bytes, with no spaces. Nothing is encrypted, so keep the relay on a network that you trust.
+Use random tokens of 16 to 500 bytes, with no spaces. One token may be in both STATIONS and TEAM. Nothing is encrypted, so keep the relay on a network that you trust.
 
 ## The report
-It covers the last 1,000 rounds, and a restart empties it.
+It covers the last 1,000 rounds, and a restart empties it. It's made at most once a round, so `present` may be up to a round old.
 
-- `verdict wandering NAME` names a clock that's over three times as unsteady as any other and as its own path, with an estimate over four standard errors above zero. That usually takes about 50 samples. Otherwise it's `verdict none`.
+- `verdict wandering NAME` names a clock that's over three times as unsteady as any other and as its own path, with an estimate over four standard errors above zero. That usually takes about 50 samples. Otherwise it's `verdict none`. A jump counts like any other sample, since it's a real fault in a clock, so one large jump can withhold every verdict for 1,000 rounds.
 - `clock NAME VALUE samples=N present path=VALUE impossible=N` (or `absent`) lines have the least steady first. The value is the clock's own Allan deviation over one interval, by the three-cornered hat in its covariance form. It's `unresolved` if the estimate is negative, which is common for a good clock beside a much worse one. It's `unmeasured` until the clock has a sample, which is a triangle that closed in three rounds in a row.
   - `path` is how unsteady the station's path to the relay is. It's worked out and written as the clock's value is, from the same samples, with half of each exchange's DELAY in place of its offset. A change that slows both of the clock's links counts as positive. An `unresolved` path blocks a verdict just as a positive one of the same size would, and one that's long but steady blocks nothing.
   - `impossible` counts the exchanges that were answered `impossible` and had the station at either end, but not those that were lost, late or abandoned. It has no effect on the ranking or the verdict. A stopped clock shows here, in the exchanges that it opens. Both ends are counted, so with only three stations it ties with one partner.
