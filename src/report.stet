@@ -70,7 +70,8 @@ pub fn lines(
   }
 
   claim every i, station in unranked {
-    result[1 + ranked.size + i] == clock_text(roster, present, impossible, station, no_figures)
+    shown = Figures { value: "unmeasured", samples: 0, path: "unmeasured" }
+    result[1 + ranked.size + i] == clock_text(roster, present, impossible, station, shown)
   }
 
   claim every i, bad in links {

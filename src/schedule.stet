@@ -46,7 +46,8 @@ pub fn Schedule.next_round(edit self, present: [Station], history: History) -> L
         and history.is_failing(each)
         and is_among(each, present)
         and not result.has(each) {
-      result.last() is some(extra)
+      (last Planner.plan returned ordinary and result.size > ordinary.size)
+        and result.last() is some(extra)
         and history.is_failing(extra)
         and (old @planner).is_sooner(extra, each)
     }

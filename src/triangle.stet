@@ -5,7 +5,7 @@ pub data Triangle { a: Station, b: Station, c: Station } where a < b < c
 
 pub data Link { low: Station, high: Station } where low < high
 
-pub fn Link.has(self, station: Station) -> Bool { station == @low or station == @high }
+pub spec fn Link.has(self, station: Station) -> Bool { station == @low or station == @high }
 
 pub fn Triangle.has(self, station: Station) -> Bool {
   station == @a or station == @b or station == @c

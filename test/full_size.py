@@ -29,5 +29,7 @@ with relay(NAMES, "--interval", "50ms") as process:
     print(f"{lab.offsets_checked} offsets checked, {len(lines)} lines in", time.monotonic() - began)
     assert lines[0] == ["verdict", "wandering", NAMES[40]], lines[:3]
     assert sorted(line[1] for line in lines if line[0] == "clock") == NAMES
+    for line in lines[1:65]:
+        assert line[5].startswith("path=") and line[6:] == ["impossible=0"], line
     assert sum(line[0] == "link" for line in lines) > 1000
     print(*(line for line in open(f"/proc/{process.pid}/status") if "VmHWM" in line))
