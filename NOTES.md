@@ -47,6 +47,5 @@
 - The relay doesn't refuse a token that has a space or is too long to send, but the client does.
 - The sample client gives up on a report that changes five times while it's being read.
 - A negative estimate blocks a verdict just as a positive one of the same size would.
-- A clock is compared with its path before either variance is rounded.
 - If the relay's own date is changed while a datagram is queued, that one hold is mistimed. Its
   exchange may then be lost, be `impossible`, or give an offset that's out by half the error.

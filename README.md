@@ -89,7 +89,7 @@ These start from datagrams that have been parsed, and from what the token check,
 - Where a sample's three changes add up to zero, a clock's share is what the three-cornered hat gives. A sample adds nothing to two clocks whose link was steady, whatever the third did.
 - A clock's estimate is half the mean of its shares, rounded down. So is its path's, whose share in each of those samples is the product of the changes in its two links' half delays. The square root that makes that a deviation is a library's, which is only tested.
 - Each clock that has a sample is ranked once, with the least steady first. No clock is ranked or singled out unless it was in a triangle that closed.
-- A clock is singled out just when its estimate is positive, over nine times the size of every other and of its own path's, positive or negative, and over four standard errors. A standard error here is measured around zero, so a verdict takes more than 16 samples in which the clock's share isn't 0.
+- A clock is singled out just when its estimate is positive, over nine times the size of every other and of its own path's, positive or negative, and over four standard errors. A clock and its path are compared before either is rounded. A standard error here is measured around zero, so a verdict takes more than 16 samples in which the clock's share isn't 0.
 
 **Links**
 - A link is listed just when one of its loops was out by more than the tolerance in three of the latest five rounds in which it closed. Its counts, its largest miss and the order are as described above. That the first is really the culprit is only tested.
