@@ -5,9 +5,9 @@
   each member of the team. Datagrams are lines of text.
 - **What is a whole unit?** Stamps are in nanoseconds. An offset is half of a difference of stamps,
   so it's given in picoseconds, where it needs no rounding.
-- **What is unsteadiness?** It's taken to be the Allan deviation over one round, split among the
-  clocks by the three-cornered hat, in its covariance form. So a clock that's wrong, or steadily
-  fast, isn't unsteady.
+- **What is unsteadiness?** It's taken to be the Allan deviation over one round, or over a span,
+  split among the clocks by the three-cornered hat, in its covariance form. So a clock that's wrong,
+  or steadily fast, isn't unsteady.
 - **Which bad link is the likeliest culprit?** The one that passes in the fewest loops, and only then
   the one that fails in the most. A sound link can fail through its neighbors, but a bad one can
   hardly pass.
@@ -30,6 +30,11 @@
     station its place in a plan.
 12. An impossible exchange is counted once for each of its two ends, and never gets into an estimate
     or a loop.
+13. At every span, my clock is named only from whole triangles measured at that span's readings, and
+    only if it's over three times as unsteady as every other clock and as its own path there.
+14. Spans cost no station its place in a plan, and the same offsets give the same one-round ranking
+    and links with or without them.
+15. No triangle is measured twice in a round.
 
 ## Other rules
 - A plan of triangles lasts eight rounds, and a newcomer waits for the next. If the stations don't
@@ -37,6 +42,10 @@
 - When a station becomes absent, its triangles stop, and its partners wait for the next plan. That
   comes at once if no triangle is left, but an extra one keeps its plan going like any other.
 - Being a plan's extra triangle doesn't count as a turn in the ordinary rotation.
+- A span's plans follow the rules for ordinary triangles, with a reading in place of a round. So an
+  absence between two readings stops nothing, and a newcomer can wait seven readings.
+- A span's clock lines are in that span's own order, and not in that of the one-round lines.
+- A span is written in digits alone, so `+10` is refused, and `010` is 10.
 - A station has one address. The latest `hello` wins, and a station that moves loses its unfinished
   exchanges. One whose address is taken by another is absent at once.
 - An exchange that was answered `impossible` is finished, so it still counts if one of its ends then
