@@ -67,7 +67,7 @@ pub fn Relay.serve(edit self) {
     next_round = Clock.monotonic() + @interval
     @start_round()
     if not @handle_until(next_round) { return }
-    @history.add_round(@round.comparisons(), @round.impossible_links())
+    @history.add_round(@round.comparisons(@schedule.plan), @round.impossible_links())
   }
 }
 

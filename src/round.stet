@@ -184,19 +184,25 @@ pub fn Round.abandon(edit self, station: Station) {
   }
 }
 
-pub fn Round.comparisons(self) -> List<Comparison> {
+// Returns the plan's triangles that closed. A round may be measuring others, for other plans.
+pub fn Round.comparisons(self, plan: [Triangle]) -> List<Comparison> {
   claim every closed in result {
-    any attempt in @attempts { attempt.comparison() == closed }
+    plan.has(closed.triangle) and any attempt in @attempts { attempt.comparison() == closed }
   }
 
-  // No triangle that closed is left out, or counted twice.
+  // No triangle of the plan that closed is left out, or counted twice.
   claim every attempt in @attempts {
-    if attempt.comparison() is some(closed) { result.has(closed) }
+    if plan.has(attempt.triangle) and attempt.comparison() is some(closed) { result.has(closed) }
   }
 
-  claim result.size == @attempts.count(attempt => attempt.comparison() is not none)
+  claim result.size
+    == @attempts.count(attempt => plan.has(attempt.triangle) and attempt.comparison() is not none)
 
-  @attempts.filter_map(attempt => attempt.comparison())
+  @attempts.filter_map(attempt => if plan.has(attempt.triangle) {
+    attempt.comparison()
+  } else {
+    none
+  })
 }
 
 // A link that's in two triangles has an exchange in each, so it can be here twice.

@@ -3,9 +3,9 @@ const deadline = 500
 
 fn at(time: RelayTime) -> Hold { Hold { arrived: time, left: time } }
 
-fn new_round() -> Round {
+fn new_round(plan: [Triangle] = [corners]) -> Round {
   var next = 0
-  Round.new([corners], deadline, () => {
+  Round.new(plan, deadline, () => {
     next += 1
     ExchangeId(next)
   })
@@ -21,12 +21,21 @@ fn play(edit round: Round, side: Side, ahead: Size, ends: RelayTime = 0) -> Outc
 test "a triangle closes only when all three of its sides are complete" {
   var round = new_round()
   for side in round.sides() {
-    expect round.comparisons().is_empty()
+    expect round.comparisons([corners]).is_empty()
     expect play(edit round, side, 1 + side.exchange.opener) is :measured(_)
   }
 
-  expect round.comparisons().map(closed => (closed.ab.offset, closed.bc.offset, closed.ca.offset))
+  expect round.comparisons([corners])
+      .map(closed => (closed.ab.offset, closed.bc.offset, closed.ca.offset))
     == [(1000, 2000, 3000)]
+}
+
+test "a plan gets its own triangles, and no others that the round measured" {
+  other = Triangle { a: 0, b: 1, c: 3 }
+  var round = new_round([corners, other])
+  for side in round.sides() { _ = play(edit round, side, 0) }
+  plan = each<List<Triangle>>([], [corners], [other], [corners, other])
+  expect round.comparisons(plan).map(closed => closed.triangle) == plan
 }
 
 test "stamps count only for the exchange that has their id" {
@@ -82,5 +91,5 @@ test "just the exchanges that were answered impossible are listed, and they clos
   }
 
   expect round.impossible_links() == expected
-  expect round.comparisons().is_empty() == fates.any(fate => fate is not :measured)
+  expect round.comparisons([corners]).is_empty() == fates.any(fate => fate is not :measured)
 }

@@ -7,7 +7,11 @@ import ./triangle { Triangle }
 // Unsteadiness shows only over three rounds in a row, so a plan has to last longer than that.
 const rounds_per_plan = 8
 
-pub type Schedule { planner: Planner, plan: List<Triangle> = [], rounds_left: Size = 0 }
+pub type Schedule {
+  planner: Planner,
+  pub readonly plan: List<Triangle> = [],
+  rounds_left: Size = 0,
+}
   claim @rounds_left < 8
 
 pub fn Schedule.new() -> Schedule { Schedule { planner: Planner.new() } }
