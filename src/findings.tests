@@ -80,6 +80,14 @@ fn after_idle_round() -> Planner {
   planner
 }
 
+fn started(site: Site) -> List<(Station, Station)> {
+  site.starts.map(start => (start.opener, start.responder)).sorted()
+}
+
+fn sides_of(plan: [Triangle]) -> List<(Station, Station)> {
+  plan.flat_map(each => [(each.a, each.b), (each.b, each.c), (each.c, each.a)]).sorted()
+}
+
 // Plays a plan's eight rounds. Each has to have the triangles that `ordinary` would have chosen
 // with no failing loops, and at most one other. Returns them all.
 fn play_plan(edit site: Site, edit ordinary: Planner) -> List<Triangle> {
@@ -96,9 +104,8 @@ fn play_plan(edit site: Site, edit ordinary: Planner) -> List<Triangle> {
     plan.push(Triangle { a, b, c })
   }
 
-  sides = plan.flat_map(each => [(each.a, each.b), (each.b, each.c), (each.c, each.a)]).sorted()
   for _ in 0..8 {
-    expect site.starts.map(start => (start.opener, start.responder)).sorted() == sides
+    expect started(site) == sides_of(plan)
     site.play_steady_rounds(1)
   }
 
@@ -190,6 +197,70 @@ test "a stopped clock shows in the counts of impossible exchanges, until its rou
         "clock bob 0 samples={samples} present path=0 impossible=0",
         "clock cy 0 samples={samples} present path=0 impossible={count}",
       ]
+    }
+  })
+}
+
+// Plays 240 rounds of six stations, each off by a drawn amount, with one link that's bad.
+fn play_bad_link(edit site: Site, seed: Int) {
+  var rng = random.new(seed)
+  site.bad_links = [Link { low: 1, high: 4 }]
+  while site.round() <= 240 {
+    errors = site.names.map(_ => 1us * rng.below(200))
+    site.play_round(station => Conditions { ahead: errors[station] })
+  }
+}
+
+test "spans change nothing in the one-round clock lines or the link lines" {
+  seed = each(0..3)
+  var reports = List<List<Text>>()
+  spans = each("3", "2,3,4,8")
+  for setting in ["", spans] {
+    with_site(numbered(6), setting, site => {
+      play_bad_link(edit site, seed)
+      reports.push(site.report().filter(line => not line.starts_with("span ")))
+    })
+  }
+
+  expect reports[0].any(line => line.starts_with("link s01 s04 failed=4 "))
+  expect reports[0] == reports[1]
+}
+
+test "a span's triangles are started in just the rounds that it reads, and every pair meets there" {
+  with_site(numbered(6), "3", site => {
+    var own = after_idle_round(), of_span = Planner.new(), met = Set<Link>()
+    var own_plan = List<Triangle>(), span_plan = List<Triangle>()
+    everyone = List.filled_by(6, i => Station(i))
+    while site.round() <= 240 {
+      if site.round() % 8 == 2 { own_plan = own.plan(everyone) }
+      if site.round() % 24 == 3 { span_plan = of_span.plan(everyone) }
+      var wanted = Set.of(own_plan)
+      if site.round() % 3 == 0 { wanted.extend(span_plan) }
+      expect started(site) == sides_of(wanted.keys())
+      for chosen in span_plan { met.extend(chosen.links()) }
+      site.play_steady_rounds(1)
+    }
+
+    expect met.size == 15
+  })
+}
+
+test "an impossible exchange counts once, whichever plans wanted its triangle" {
+  with_site(numbered(each(3, 4, 7)), "2,5", site => {
+    var counts = site.names.map(_ => 0)
+    for _ in 0..40 {
+      for start in site.starts.filter(start => start.opener == 2) {
+        for end in [start.opener, start.responder] { counts[end] += 1 }
+      }
+
+      site.play_round(station => Conditions { is_stopped: station == 2 })
+    }
+
+    lines = site.report()
+    for at, name in site.names {
+      expect lines.any(
+        line => line.starts_with("clock {name} ") and line.ends_with(" impossible={counts[at]}")
+      )
     }
   })
 }

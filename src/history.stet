@@ -28,6 +28,9 @@ pub type History {
 
 pub fn History.new(tolerance: i128) -> History { History { tolerance } }
 
+// The number of the round that's under way. The first is 1.
+pub fn History.current_round(self) -> Int { @rounds_ended + 1 }
+
 pub fn History.add_round(edit self, take closed: List<Comparison>, take impossible: List<Link>) {
   claim @rounds == (old @rounds).last_items(999) + [old closed]
   claim @impossible == (old @impossible).last_items(999) + [old impossible]

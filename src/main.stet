@@ -1,4 +1,4 @@
-// clock-relay --listen HOST:PORT [--interval 1s] [--tolerance 500us]
+// clock-relay --listen HOST:PORT [--interval 1s] [--tolerance 500us] [--spans 10,100,1000]
 //
 // Pairs laboratory clocks for two-way timing exchanges, to find the unsteady one. STATIONS has the
 // stations' names and tokens, as in `ann:TOKEN,bob:TOKEN`, and TEAM has those of the people who may
@@ -16,12 +16,14 @@ import server/config
 import ./history { History }
 import ./relay { Interval, Relay }
 import ./roster { Roster }
+import ./span { Lengths, Span }
 
 // Relays timing exchanges between clocks, and finds the unsteady one.
 data Options is cli.Cli {
   listen: net.Address,           // where stations dial in, by UDP
   interval: Interval = 1s,       // the time from one round to the next
   tolerance: Tolerance = 500us,  // how much the offsets around a loop may be out by
+  spans: Lengths?,               // longer averaging times, in rounds, as in 10,100,1000
 }
 
 type Tolerance = Duration where it >= 0s, "can't be negative"
@@ -45,7 +47,9 @@ fn main() {
 
   Console.line("listening on {options.listen}")
   history = History.new(i128(options.tolerance.micros()) * 1_000_000)
-  var relay = Relay.new(socket, station_tokens, team_tokens, roster, history, options.interval)
+  spans = options.spans?.shortest_first.map(length => Span.new(length)) else []
+  var relay =
+    Relay.new(socket, station_tokens, team_tokens, roster, history, spans, options.interval)
   was_told_to_stop = tasks.cancel_when(
     () => {
       relay.serve()

@@ -507,6 +507,48 @@ test "a roster that can't be used stops the relay from starting" {
   })
 }
 
+test "the relay starts with one to four spans, in any order" {
+  spans = each("2", "100000,2,3,4")
+  scenarios.run(
+    main,
+    settings: [
+      "--listen",
+      "127.0.0.1:8090",
+      "--spans",
+      spans,
+      "STATIONS={tokens(names)}",
+      "TEAM={tokens(["tess"])}",
+    ],
+    () => {
+      udp_connect_to("ann", 8090)
+      dial_in(["ann"])
+    },
+  )
+}
+
+test "any other spans stop the relay from starting" {
+  scenarios.run(main, autostart: false, () => {
+    spans = each(
+      "1",
+      "100001",
+      "10,10",
+      "2,3,4,5,6",
+      "10,",
+      "10s",
+      "",
+      ",10",
+      "+10",
+      "-10",
+      "2.5",
+      "10,010",
+      "9".repeat(30),
+    )
+    environment = "STATIONS={tokens(names)} TEAM={tokens(["tess"])}"
+    result = run_command("{environment} --listen 127.0.0.1:8090 --spans={spans}")
+    expect result.exit_code == 2 and result.stderr.contains("--spans")
+  })
+}
+
 test "a shutdown is prompt" {
   with_relay(() => {
     since = checkpoint()

@@ -13,6 +13,7 @@ import ./request { max_request_size }
 import ./roster { Roster, Route }
 import ./round { ExchangeId, Round }
 import ./schedule { Schedule }
+import ./span { Span }
 import ./station { Station }
 
 // Sending costs more than receiving, so answering all of a flood would starve the exchanges.
@@ -27,6 +28,7 @@ pub type Relay {
   team_tokens: config.Tokens,
   roster: Roster,
   history: History,
+  spans: List<Span>,  // the shortest first
   interval: Interval,
   denials: Bucket,
   pages: Bucket,
@@ -40,11 +42,12 @@ pub fn Relay.new(
   take team_tokens: config.Tokens,
   take roster: Roster,
   take history: History,
+  take spans: List<Span>,
   interval: Interval,
 ) -> Relay {
   denials = Bucket.full(denial_limit, Clock.monotonic())
   pages = Bucket.full(page_limit, Clock.monotonic())
-  Relay { socket, station_tokens, team_tokens, roster, history, interval, denials, pages }
+  Relay { socket, station_tokens, team_tokens, roster, history, spans, interval, denials, pages }
 }
 
 // Returns when it's canceled, or the socket fails. The socket has to have :timestamps and
@@ -67,6 +70,7 @@ pub fn Relay.serve(edit self) {
     next_round = Clock.monotonic() + @interval
     @start_round()
     if not @handle_until(next_round) { return }
+    for edit each in @spans { each.end_round(@history.current_round(), @round) }
     @history.add_round(@round.comparisons(@schedule.plan), @round.impossible_links())
   }
 }
@@ -87,7 +91,9 @@ fn Relay.start_round(edit self) {
   claim Schedule.next_round.calls.size == 1 and Round.new.calls.size == 1
   claim last Round.new returned made and @round == made
 
-  plan = @schedule.next_round(@roster.present(Clock.monotonic()), @history)
+  present = @roster.present(Clock.monotonic())
+  own = @schedule.next_round(present, @history)
+  plan = span.plan_round(edit @spans, @history.current_round(), present, own)
   deadline = Clock.monotonic_micros() + @interval.micros() / 2
   @round = Round.new(plan, deadline, () => ExchangeId(clock.random_id(Int.max_value())))
   for side in @round.sides() {

@@ -33,12 +33,14 @@ pub data Site {
 fn token(name: Str) -> Text { "the-secret-token-of-{name}" }
 
 // The interval is 1 s. The stations dial in during the relay's first round, which is idle.
-pub fn with_site(names: [Text], scene: fn(edit Site)) {
+pub fn with_site(names: [Text], spans: Str = "", scene: fn(edit Site)) {
   sim.set_max_delay(0ms)  // The stamps are made up, so the relay's holds mustn't vary.
   stations = names.map(name => "{name}:{token(name)}").join(",")
+  var settings: List<Text> = ["--listen", "127.0.0.1:8090"]
+  if spans != "" { settings.push("--spans={spans}") }
   scenarios.run(
     main.main,
-    settings: ["--listen", "127.0.0.1:8090", "STATIONS={stations}", "TEAM=tess:{token("tess")}"],
+    settings: settings + ["STATIONS={stations}", "TEAM=tess:{token("tess")}"],
     () => {
       var site = Site { names: copy names, sockets: names.map(_ => connect()), team: connect() }
       site.await_round()
@@ -101,6 +103,9 @@ pub fn Site.play_round(edit self, conditions: fn(Int) -> Conditions) {
   @rounds_played += 1
   @await_round()
 }
+
+// The relay's number for the round that has just begun.
+pub fn Site.round(self) -> Int { @rounds_played + 2 }
 
 pub fn Site.play_steady_rounds(edit self, rounds: Size) {
   for _ in 0..rounds { @play_round(_ => Conditions {}) }

@@ -6,9 +6,32 @@ import ./station { Station, is_rising }
 import ./triangle { Triangle }
 
 const readings_kept = 200
+const max_spans = 4
 
 // In rounds.
 pub type Length = Int where 2 <= it <= 100_000
+
+// The setting, as in `10,100,1000`.
+pub type Lengths { pub readonly shortest_first: List<Length> }
+
+pub Lengths is Shown {
+  fn text(self) -> Text { @shortest_first.map(length => "{length}").join(",") }
+}
+
+pub Lengths is FromText {
+  misfit = "must be one to four different numbers from 2 to 100000, as in 10,100"
+
+  fn read(text: Str) -> Lengths? {
+    var lengths = List<Length>()
+    for word in text.split(',') {
+      length = try Length.of(try word.to_u64())
+      if lengths.has(length) or lengths.size == max_spans { return none }
+      lengths.push(length)
+    }
+
+    Lengths { shortest_first: lengths.sorted() }
+  }
+}
 
 // `readings` has the triangles that closed in each of the latest readings, even if none did.
 pub type Span {
