@@ -264,3 +264,71 @@ test "an impossible exchange counts once, whichever plans wanted its triangle" {
     }
   })
 }
+
+fn lines_at(span: Int, site: Site) -> List<Text> {
+  site.report().filter_map(line => Text(try line.strip_prefix("span {span} ")))
+}
+
+fn samples_at(span: Int, site: Site) -> List<Int> {
+  lines_at(span, site).filter_map(line => line.words().get(3)?.strip_prefix("samples=")?.to_int())
+}
+
+fn cy_saws(round: Int, station: Int) -> Conditions {
+  Conditions { ahead: if station == cy { 1ms * (round % 20 - 10).abs() } else { 0s } }
+}
+
+test "a clock's path is judged at the span too" {
+  with_site(trio, "10", site => {
+    site.play_through(300, (round, station) => {
+      Conditions { to_relay: if station == cy and round % 20 >= 10 { 4ms } else { 0s } }
+    })
+
+    expect site.report()[0] == "verdict none"
+    expect lines_at(10, site)[..2] == ["verdict none", "clock cy 2.82e-4 samples=28 path=2.82e-4"]
+  })
+}
+
+test "a lost reading costs a span three samples, and a loss between readings costs it none" {
+  with_site(trio, "10", site => {
+    for round in [100, 205] {
+      site.play_through(round - 1, cy_saws)
+      site.lose_an_exchange()
+    }
+
+    site.play_through(300, cy_saws)
+    expect samples_at(10, site) == [25, 25, 25]
+    expect lines_at(10, site)[1] == "clock cy 1.41e-3 samples=25 path=0"
+  })
+}
+
+test "a triangle that three plans want is measured once, and a stopped clock gives no span a sample" {
+  with_site(trio, "2,5", site => {
+    for _ in 0..10 {
+      expect site.starts.size == 3
+      site.play_round(station => Conditions { is_stopped: station == cy })
+    }
+
+    expect site.report()[1..4].map(line => Text(line.words().last() else ""))
+      == ["impossible=10", "impossible=0", "impossible=10"]
+    for span in [2, 5] {
+      expect lines_at(span, site)
+        == ["verdict none"] + trio.map(name => "clock {name} unmeasured samples=0 path=unmeasured")
+    }
+  })
+}
+
+test "each of a span's plans gives every clock six samples" {
+  with_site(numbered(6), "3", site => {
+    play_bad_link(edit site, 0)
+    expect samples_at(3, site) == [60; 6]
+  })
+}
+
+test "four spans of 64 stations are all measured and reported" {
+  set_time_limit(120s)
+  with_site(numbered(64), "2,4,8,16", site => {
+    site.play_through(160, (_, _) => Conditions {})
+    expect site.report().count(line => line.starts_with("span ")) == 260
+    expect samples_at(16, site).count(samples => samples >= 6) == 64
+  })
+}

@@ -6,6 +6,7 @@ import ./readers { Readers }
 import ./report { Report }
 import ./roster { Roster }
 import ./round { Comparison }
+import ./span { Span }
 import ./station { Station, max_stations }
 import ./triangle { Link, Triangle }
 
@@ -82,6 +83,7 @@ pub fn History.report_page(
   reader: net.Peer,
   number: Size,
   roster: Roster,
+  spans: [Span],
   now: MonotonicTime,
 ) -> Text {
   spec own = if number == 1 { none } else { (old @readers).report_of(reader) }
@@ -104,6 +106,7 @@ pub fn History.report_page(
             ranking.rank(@rounds),
             count_ends(@impossible),
             loops.bad_links(@rounds, @tolerance),
+            spans.map(each => each.rank()),
           ),
         )
       )
@@ -114,7 +117,9 @@ pub fn History.report_page(
   } else {
     links = loops.bad_links(@rounds, @tolerance)
     impossible = count_ends(@impossible)
-    lines = report.lines(roster, roster.present(now), ranking.rank(@rounds), impossible, links)
+    clocks = ranking.rank(@rounds)
+    at_spans = spans.map(each => each.rank())
+    lines = report.lines(roster, roster.present(now), clocks, impossible, links, at_spans)
     Frozen.of(Report.new(@rounds_ended, lines))
   }
 

@@ -3,7 +3,7 @@ import ./laboratory { Laboratory }
 
 fn page(edit history: History, number: Size, reader: u16 = 0) -> Text {
   address = net.fake_sender([10, 0, 0, 1], reader)
-  history.report_page(address, number, Roster.new(["ann", "bob", "cy"]), Clock.monotonic())
+  history.report_page(address, number, Roster.new(["ann", "bob", "cy"]), [], Clock.monotonic())
 }
 
 test "a round counts until a thousand more have ended" {

@@ -280,7 +280,7 @@ fn Relay.tell(self, station: Station, line: Str) {
 
 fn Relay.send_report(edit self, route: Route, token: Str, page: Size) {
   // A report takes one of the team's tokens, and goes only to whoever sent that.
-  claim before History.report_page(_, reader, number, _, _) {
+  claim before History.report_page(_, reader, number, _, _, _) {
     reader == route.sender
       and number == page
       and any token_owner(_, given, tokens) returned :valid(_) {
@@ -297,7 +297,7 @@ fn Relay.send_report(edit self, route: Route, token: Str, page: Size) {
   }
 
   if @pages.try_take(page_limit, Clock.monotonic()) is not :allowed { return }
-  text = @history.report_page(route.sender, page, @roster, Clock.monotonic())
+  text = @history.report_page(route.sender, page, @roster, @spans, Clock.monotonic())
   @send(route, text.trim_end())
 }
 

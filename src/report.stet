@@ -3,6 +3,7 @@ import big
 import ./loops { BadLink }
 import ./ranking { Ranking }
 import ./roster { Roster }
+import ./span { SpanRanking }
 import ./station { Station, max_stations }
 import ./unsteadiness { Estimate }
 
@@ -53,6 +54,7 @@ pub fn lines(
   clocks: Ranking,
   impossible: [Int; max_stations],
   links: [BadLink],
+  spans: [SpanRanking],
 ) -> List<Text> {
   spec ranked = clocks.estimates
   spec unranked =
@@ -87,22 +89,46 @@ pub fn lines(
   }
 
   var all = List<Text>()
-  all.push(match clocks.wandering {
-    some(station) => "verdict wandering {roster.name(station)}"
-    none => "verdict none"
-  })
-
+  all.push(verdict_line(roster, clocks))
   for each in clocks.estimates {
     all.push(clock_line(roster, present, impossible, each.station, figures_of(each)))
   }
 
-  unmeasured =
-    roster.stations().filter(station => not clocks.estimates.any(each => each.station == station))
   all.append(
-    unmeasured.map(station => clock_line(roster, present, impossible, station, no_figures))
+    unmeasured(roster, clocks)
+      .map(station => clock_line(roster, present, impossible, station, no_figures))
   )
   all.append(links.map(bad => link_line(roster, bad)))
+  all.append(spans.flat_map(each => span_lines(roster, each)))
   all
+}
+
+fn unmeasured(roster: Roster, clocks: Ranking) -> List<Station> {
+  roster.stations().filter(station => not clocks.estimates.any(each => each.station == station))
+}
+
+fn verdict_line(roster: Roster, clocks: Ranking) -> Text {
+  match clocks.wandering {
+    some(station) => "verdict wandering {roster.name(station)}"
+    none => "verdict none"
+  }
+}
+
+fn span_lines(roster: Roster, at_span: SpanRanking) -> List<Text> {
+  SpanRanking { length, clocks } = at_span
+  var all: List<Text> = ["span {length} {verdict_line(roster, clocks)}"]
+  all.append(
+    clocks.estimates.map(each => span_clock_line(roster, length, each.station, figures_of(each)))
+  )
+  all.append(
+    unmeasured(roster, clocks).map(station => span_clock_line(roster, length, station, no_figures))
+  )
+  all
+}
+
+fn span_clock_line(roster: Roster, length: Int, station: Station, figures: Figures) -> Text {
+  Figures { value, samples, path } = figures
+  "span {length} clock {roster.name(station)} {value} samples={samples} path={path}"
 }
 
 spec fn clock_text(

@@ -20,7 +20,7 @@ test "a report has the verdict, every clock, and then the bad links" {
   links = [BadLink { link: Link { low: 0, high: 3 }, failed: 2, passed: 1, largest_miss: 500 }]
   var impossible = [0; max_stations]
   for station in 0..4 { impossible[station] = 10 * station }
-  expect lines(Roster.new(["di", "cy", "bob", "ann"]), [0, 1], clocks, impossible, links) == [
+  expect lines(Roster.new(["di", "cy", "bob", "ann"]), [0, 1], clocks, impossible, links, []) == [
     "verdict wandering bob",
     "clock bob 1.00e-12 samples=2 present path=0 impossible=10",
     "clock di 0 samples=2 absent path=unresolved impossible=30",
@@ -28,6 +28,29 @@ test "a report has the verdict, every clock, and then the bad links" {
     "clock cy unmeasured samples=0 absent path=unmeasured impossible=20",
     "link ann di failed=2 passed=1 miss_ps=500",
   ]
+}
+
+test "after the links, each span has its verdict and every clock, in an order of its own" {
+  unranked = Ranking { estimates: [], wandering: none }
+  clocks = Ranking {
+    estimates: [estimate(2, 4_000_000_000_000, 0), estimate(0, -1, -1)],
+    wandering: 2,
+  }
+
+  spans = [SpanRanking { length: 10, clocks }, SpanRanking { length: 1000, clocks: unranked }]
+  links = [BadLink { link: Link { low: 0, high: 1 }, failed: 2, passed: 1, largest_miss: 500 }]
+  expect lines(Roster.new(["cy", "bob", "ann"]), [], unranked, [0; max_stations], links, spans)[4..]
+    == [
+      "link ann bob failed=2 passed=1 miss_ps=500",
+      "span 10 verdict wandering cy",
+      "span 10 clock cy 1.00e-12 samples=2 path=0",
+      "span 10 clock ann unresolved samples=2 path=unresolved",
+      "span 10 clock bob unmeasured samples=0 path=unmeasured",
+      "span 1000 verdict none",
+      "span 1000 clock ann unmeasured samples=0 path=unmeasured",
+      "span 1000 clock bob unmeasured samples=0 path=unmeasured",
+      "span 1000 clock cy unmeasured samples=0 path=unmeasured",
+    ]
 }
 
 expect scientific(big.Nat.from_u64(7)) == "7.00e-18"

@@ -54,7 +54,8 @@ fn connect() -> net.Socket {
   socket
 }
 
-fn receive(socket: net.Socket, limit: Duration = 1ms) -> Text? {
+// A simulated clock moves on by 1 ms in a very busy round, so a reply has to have longer than that.
+fn receive(socket: net.Socket, limit: Duration = 10ms) -> Text? {
   var bytes = List<u8>()
   outcome = tasks.limit_waits(limit, () => Udp.receive(socket, edit bytes, 1200))
   if outcome is :ok(_, _) { bytes.utf8_lossy() } else { none }
@@ -106,6 +107,14 @@ pub fn Site.play_round(edit self, conditions: fn(Int) -> Conditions) {
 
 // The relay's number for the round that has just begun.
 pub fn Site.round(self) -> Int { @rounds_played + 2 }
+
+// Plays until the round with this number has ended. `conditions` gets the round and the station.
+pub fn Site.play_through(edit self, last: Int, conditions: fn(Int, Int) -> Conditions) {
+  for round in @round()..=last { @play_round(station => conditions(round, station)) }
+}
+
+// The relay hears no more of this round's first exchange.
+pub fn Site.lose_an_exchange(edit self) { _ = @starts.remove(0) }
 
 pub fn Site.play_steady_rounds(edit self, rounds: Size) {
   for _ in 0..rounds { @play_round(_ => Conditions {}) }

@@ -1,5 +1,6 @@
 // A longer averaging time. A span of N rounds takes a reading in every Nth, by plans of its own.
 import ./history { History }
+import ./ranking { Ranking }
 import ./round { Comparison, Round }
 import ./schedule { Schedule }
 import ./station { Station, is_rising }
@@ -59,6 +60,12 @@ pub fn Span.end_round(edit self, number: Int, round: Round) {
   if not @reads_in(number) { return }
   if @readings.size == readings_kept { _ = @readings.remove(0) }
   @readings.push(round.comparisons(@schedule.plan))
+}
+
+pub data SpanRanking { length: Length, clocks: Ranking }
+
+pub fn Span.rank(self) -> SpanRanking {
+  SpanRanking { length: @length, clocks: ranking.rank(@readings) }
 }
 
 // Returns what a round has to measure: its own plan, and then what only the spans want.
