@@ -1,4 +1,5 @@
 // What the team is told about clocks and networks whose true behavior is known.
+import math { tau }
 import random
 import server/scenarios
 import ./planner { Planner }
@@ -9,6 +10,7 @@ import ./triangle { Link, Triangle }
 with scenarios
 
 const trio: List<Text> = ["ann", "bob", "cy"]
+const ann = 0
 const cy = 2
 
 fn numbered(count: Size) -> List<Text> { List.filled_by(count, i => "s{i.zero_pad(2)}") }
@@ -275,6 +277,88 @@ fn samples_at(span: Int, site: Site) -> List<Int> {
 
 fn cy_saws(round: Int, station: Int) -> Conditions {
   Conditions { ahead: if station == cy { 1ms * (round % 20 - 10).abs() } else { 0s } }
+}
+
+// A busy path hides cy's wander from one round to the next, but not in even rounds alone.
+fn cy_saws_beside_a_busy_path(round: Int, station: Int) -> Conditions {
+  to_relay = if station == ann and round % 2 == 1 { 4ms } else { 0s }
+  Conditions { ..cy_saws(round, station), to_relay }
+}
+
+test "a slow wander is named at a span, once that has 17 samples, but not at its own period" {
+  with_site(trio, "20,10", site => {
+    site.play_through(189, cy_saws_beside_a_busy_path)
+    expect site.report()[0] == "verdict none" and samples_at(10, site) == [16; 3]
+    site.play_through(190, cy_saws_beside_a_busy_path)
+    expect site.report()[0] == "verdict wandering cy span=10"
+    site.play_through(300, cy_saws_beside_a_busy_path)
+    expect site.report()[4..] == [
+      "span 10 verdict wandering cy",
+      "span 10 clock cy 1.41e-3 samples=28 path=0",
+      "span 10 clock ann 0 samples=28 path=0",
+      "span 10 clock bob 0 samples=28 path=0",
+      "span 20 verdict none",
+      "span 20 clock ann 0 samples=13 path=0",
+      "span 20 clock bob 0 samples=13 path=0",
+      "span 20 clock cy 0 samples=13 path=0",
+    ]
+
+    site.play_through(2500, cy_saws_beside_a_busy_path)
+    expect samples_at(10, site) == [198; 3] and samples_at(20, site) == [123; 3]
+  })
+}
+
+test "a one-round verdict keeps the first line, though a span names another clock" {
+  with_site(trio, "10", site => {
+    site.play_through(190, (round, station) => {
+      if station == ann and round % 2 == 1 {
+        Conditions { ahead: 10ms }
+      } else {
+        cy_saws(round, station)
+      }
+    })
+
+    expect site.report()[0] == "verdict wandering ann"
+    expect lines_at(10, site)[0] == "verdict wandering cy"
+  })
+}
+
+test "among six jittery clocks, one that swings over 300 rounds is named at a span, and no other" {
+  set_time_limit(120s)
+  (swing, verdict) = each((5000.0, "verdict wandering s01 span=30"), (0.0, "verdict none"))
+  var rng = random.new(0)
+  with_site(numbered(6), "30", site => {
+    while site.round() <= 3000 {
+      var errors = site.names.map(_ => 100.0 * rng.normal())
+      errors[1] += swing * (tau * F64(site.round()) / 300.0).sin()
+      site.play_round(station => Conditions {
+        ahead: 1us * (errors[station].to_int() else panic("it's small")),
+      })
+    }
+
+    expect site.report()[0] == verdict
+  })
+}
+
+test "a large jump withholds a span's verdict until its readings are too old" {
+  with_site(trio, "10", site => {
+    for (last, verdict) in [
+      (299, "wandering cy"),
+      (310, "none"),
+      (2280, "none"),
+      (2290, "wandering cy"),
+    ] {
+      site.play_through(last, (round, station) => {
+        if station == ann and round >= 300 {
+          Conditions { ahead: 1s }
+        } else {
+          cy_saws(round, station)
+        }
+      })
+
+      expect lines_at(10, site)[0] == "verdict {verdict}"
+    }
+  })
 }
 
 test "a clock's path is judged at the span too" {

@@ -47,7 +47,7 @@ data Figures { value: Text, samples: Size, path: Text }
 
 const no_figures = Figures { value: "unmeasured", samples: 0, path: "unmeasured" }
 
-// `impossible` has each station's count of impossible exchanges.
+// `impossible` has each station's count of impossible exchanges. `spans` has the shortest first.
 pub fn lines(
   roster: Roster,
   present: [Station],
@@ -89,7 +89,7 @@ pub fn lines(
   }
 
   var all = List<Text>()
-  all.push(verdict_line(roster, clocks))
+  all.push(first_line(roster, clocks, spans))
   for each in clocks.estimates {
     all.push(clock_line(roster, present, impossible, each.station, figures_of(each)))
   }
@@ -105,6 +105,16 @@ pub fn lines(
 
 fn unmeasured(roster: Roster, clocks: Ranking) -> List<Station> {
   roster.stations().filter(station => not clocks.estimates.any(each => each.station == station))
+}
+
+// Most readers see only this line, so it falls back on the shortest span that names a clock.
+fn first_line(roster: Roster, clocks: Ranking, spans: [SpanRanking]) -> Text {
+  if clocks.wandering is none
+      and spans.first_where(each => each.clocks.wandering is not none) is some(found) {
+    return "{verdict_line(roster, found.clocks)} span={found.length}"
+  }
+
+  verdict_line(roster, clocks)
 }
 
 fn verdict_line(roster: Roster, clocks: Ranking) -> Text {

@@ -53,6 +53,28 @@ test "after the links, each span has its verdict and every clock, in an order of
     ]
 }
 
+table expected_verdict(one_round: Bool, short: Bool, long: Bool) -> Str {
+  true  | _     | _     => "verdict wandering ann"
+  false | true  | _     => "verdict wandering bob span=10"
+  false | false | true  => "verdict wandering cy span=100"
+  false | false | false => "verdict none"
+}
+
+test "the first line has the one-round verdict, or else that of the shortest span that has one" {
+  is_named = [each(true, false), each(true, false), each(true, false)]
+  found = List.filled_by(3, at => Ranking {
+    estimates: [],
+    wandering: if is_named[at] { Station(at) } else { none },
+  })
+
+  spans = [
+    SpanRanking { length: 10, clocks: found[1] },
+    SpanRanking { length: 100, clocks: found[2] },
+  ]
+  expect lines(Roster.new(["ann", "bob", "cy"]), [], found[0], [0; max_stations], [], spans)[0]
+    == expected_verdict(is_named[0], is_named[1], is_named[2])
+}
+
 expect scientific(big.Nat.from_u64(7)) == "7.00e-18"
 expect scientific(big.Nat.from_u64(1_239_000_000)) == "1.23e-9"
 expect scientific(big.Nat.from_u64(12_000_000_000_000_000_000)) == "1.20e1"
