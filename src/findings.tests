@@ -416,3 +416,22 @@ test "four spans of 64 stations are all measured and reported" {
     expect samples_at(16, site).count(samples => samples >= 6) == 64
   })
 }
+
+test "a round that reads four spans starts its own triangles at once, and the rest in batches" {
+  with_site(numbered(64), "2,4,8,16", site => {
+    var own = after_idle_round()
+    everyone = List.filled_by(64, i => Station(i))
+    for _ in 0..5 { _ = own.plan(everyone) }
+
+    // By round 48, the plans have come to differ.
+    site.play_through(47, (_, _) => Conditions {})
+    starts = site.starts.sorted_by(start => start.came)
+    began = starts[0].came
+    expect starts.size > 250 and starts.all(start => start.came - began <= 25ms)
+    expect every at in 69..starts.size { starts[at].came - starts[at - 69].came >= 4ms }
+    at_once = starts
+      .filter(start => start.came - began <= 1ms)
+      .map(start => (start.opener, start.responder))
+    expect sides_of(own.plan(everyone)).all(side => at_once.has(side))
+  })
+}

@@ -20,6 +20,11 @@ import ./station { Station }
 const denial_limit = BucketLimit { n: 100, per: 1s, burst: 100 }
 const page_limit = BucketLimit { n: 200, per: 1s, burst: 200 }
 
+// The socket's queue may not hold a probe from every exchange of four spans at once. A batch has
+// room for the largest plan, of 23 triangles, so a round's own exchanges never wait.
+const starts_per_batch = 3 * 23
+const longest_pause = 5ms
+
 pub type Interval = Duration where 10ms <= it <= 24h, "must be from 10ms to 24h"
 
 pub type Relay {
@@ -69,7 +74,7 @@ pub fn Relay.serve(edit self) {
   loop {
     next_round = Clock.monotonic() + @interval
     @start_round()
-    if not @handle_until(next_round) { return }
+    if not @send_starts() or not @handle_until(next_round) { return }
     for edit each in @spans { each.end_round(@history.current_round(), @round) }
     @history.add_round(@round.comparisons(@schedule.plan), @round.impossible_links())
   }
@@ -96,9 +101,18 @@ fn Relay.start_round(edit self) {
   plan = span.plan_round(edit @spans, @history.current_round(), present, own)
   deadline = Clock.monotonic_micros() + @interval.micros() / 2
   @round = Round.new(plan, deadline, () => ExchangeId(clock.random_id(Int.max_value())))
-  for side in @round.sides() {
+}
+
+// Handles what comes in between one batch and the next. Returns false if nothing more will come.
+fn Relay.send_starts(edit self) -> Bool {
+  pause = min(@interval / 50, longest_pause)
+  for at, side in @round.sides() {
+    is_new_batch = at > 0 and at % starts_per_batch == 0
+    if is_new_batch and not @handle_until(Clock.monotonic() + pause) { return false }
     @tell(side.exchange.opener, "start {Int(side.id)} {@roster.name(side.exchange.responder)}")
   }
+
+  true
 }
 
 // Returns false if there will be no more datagrams.

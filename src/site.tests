@@ -15,11 +15,12 @@ pub data Conditions {
   is_stopped: Bool = false,
 }
 
-// Each way takes this long, beside what its two stations' conditions add.
-const least_transit = 1ms
+// Each way takes this long, beside what its two stations' conditions add. It has to cover the
+// relay's hold, which the simulator can lengthen by 1 ms in a very busy round.
+const least_transit = 2ms
 
 // A station is known by its position in the names, which are in order.
-pub data Start { id: Text, opener: Station, responder: Station }
+pub data Start { id: Text, opener: Station, responder: Station, came: MonotonicTime }
 
 pub data Site {
   names: List<Text>,
@@ -73,20 +74,24 @@ fn Site.await_round(edit self) {
     expect pass(@sockets[at], "hello {token(name)}", @sockets[at]) == "welcome {name}\n"
   }
 
-  @starts.clear()
-  for opener, socket in @sockets {
-    while receive(socket, if @starts.is_empty() { 2s } else { 1ms }) is some(line) {
-      ["start", id, name] = line.words().list()[..] else panic("not a start: {line}")
-      responder = @names.find_where(each => each == name) else panic("no {name}")
-      @starts.push(Start { id, opener, responder })
-    }
+  @starts = tasks.map_index(@names.size, opener => @await_starts(opener)).flat_map(own => own)
+}
+
+fn Site.await_starts(self, opener: Station) -> List<Start> {
+  var starts = List<Start>()
+  while receive(@sockets[opener], if starts.is_empty() { 2s } else { 50ms }) is some(line) {
+    ["start", id, name] = line.words().list()[..] else panic("not a start: {line}")
+    responder = @names.find_where(each => each == name) else panic("no {name}")
+    starts.push(Start { id, opener, responder, came: Clock.monotonic() })
   }
+
+  starts
 }
 
 // Plays all of this round's exchanges, and waits for it to end.
 pub fn Site.play_round(edit self, conditions: fn(Int) -> Conditions) {
   for start in @starts {
-    Start { id, opener, responder } = start
+    Start { id, opener, responder, came: _ } = start
     var near = conditions(opener), far = conditions(responder)
     if @bad_links.any(bad => (bad.low, bad.high) == (opener, responder)) { far.ahead += 5ms }
     if @bad_links.any(bad => (bad.high, bad.low) == (opener, responder)) { near.ahead += 5ms }

@@ -1,0 +1,31 @@
+#!/usr/bin/env python3
+"""Runs 64 stations with the longest names and four spans, which all read in every 16th round.
+
+A busy machine can make an exchange late, so this goes on until every clock has six samples at every
+span. But the relay's socket mustn't drop a single datagram.
+"""
+from harness import PORT, Laboratory, relay, report
+
+NAMES = [f"station-{number:024}" for number in range(64)]
+SPANS = ["2", "4", "8", "16"]
+
+
+def dropped():
+    with open("/proc/net/udp") as sockets:
+        return [int(row[-1]) for row in map(str.split, sockets) if row[1].endswith(f":{PORT:04X}")]
+
+
+with relay(NAMES, "--interval", "100ms", "--spans", ",".join(SPANS)):
+    lab = Laboratory(NAMES, NAMES[40], lambda opener, responder: 0)
+    for _ in range(12):
+        lab.run(4)
+        lines = [line for line in report() if line[0] == "span"]
+        fewest = min(int(line[5].removeprefix("samples=")) for line in lines if line[2] == "clock")
+        if fewest >= 6:
+            break
+
+    print(lab.offsets_checked, "offsets checked", lines[:2])
+    assert dropped() == [0]
+    assert fewest >= 6
+    assert [line[1] for line in lines] == [span for span in SPANS for _ in range(65)]
+    assert lines[1][:4] == ["span", "2", "clock", NAMES[40]]
