@@ -19,7 +19,7 @@ pub type History {
   tolerance: i128,
   rounds: List<List<Comparison>> = [],
   impossible: List<List<Link>> = [],  // each of those rounds' impossible exchanges
-  rounds_ended: Int = 0,
+  rounds_ended: Size = 0,
   latest: Frozen<Report>? = none,
   readers: Readers = Readers.new(),
 }

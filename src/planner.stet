@@ -21,6 +21,7 @@ pub fn Planner.plan(edit self, present: [Station]) -> List<Triangle> {
   require is_rising(present)
   claim every chosen in result { is_among(chosen, present) }
   claim if present.size >= 3 { covers(result, present) }
+  claim has_no_repeats(result)
   claim @plans == old @plans + 1
   claim @has_planned(old self, result)
 
@@ -90,6 +91,12 @@ pub spec fn is_among(chosen: Triangle, stations: [Station]) -> Bool {
 
 pub spec fn covers(plan: [Triangle], stations: [Station]) -> Bool {
   every station in stations { plan.any(chosen => chosen.has(station)) }
+}
+
+pub spec fn has_no_repeats(plan: [Triangle]) -> Bool {
+  every j in 0..plan.size {
+    every i in 0..j { plan[i] != plan[j] }
+  }
 }
 
 fn triangles_with(station: Station, present: [Station]) -> List<Triangle> {

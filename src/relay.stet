@@ -9,6 +9,7 @@ import server/auth_throttle
 import server/config
 import ./exchange { Hold, Reading, RelayTime, Stamps }
 import ./history { History }
+import ./planner { has_no_repeats }
 import ./request { max_request_size }
 import ./roster { Roster, Route }
 import ./round { ExchangeId, Round }
@@ -63,10 +64,9 @@ pub fn Relay.serve(edit self) {
   claim never uses Roster.dial_in except [Relay.greet]
   claim never uses History.report_page except [Relay.send_report]
   claim never uses Round.new except [Relay.start_round]
-  claim before History.add_round(_, closed, impossible) {
-    (last Round.comparisons returned found and found == closed)
-      and (last Round.impossible_links returned links and links == impossible)
-  }
+  claim never uses Span.begin_round except [Relay.start_round]
+  claim never uses Span.end_round except [Relay.end_round]
+  claim never uses History.add_round except [Relay.end_round]
 
   // On a machine with several addresses, a plain reply may leave from one that wasn't dialed.
   claim never uses Udp.reply except [Datagrams.reply_from]
@@ -75,26 +75,37 @@ pub fn Relay.serve(edit self) {
     next_round = Clock.monotonic() + @interval
     @start_round()
     if not @send_starts() or not @handle_until(next_round) { return }
-    for edit each in @spans { each.end_round(@history.current_round(), @round) }
-    @history.add_round(@round.comparisons(@schedule.plan), @round.impossible_links())
+    @end_round()
   }
 }
 
 // Exchanges get only the first half of a round, so that no two readings of a link are much closer
 // together than the interval. That would magnify the link's noise.
 fn Relay.start_round(edit self) {
-  claim before Schedule.next_round(_, given, history) {
-    identical(history, old @history) and (last Roster.present returned present and given == present)
+  // The round's own plan is made first, and from nothing of the spans'. The later ones are theirs.
+  claim before Schedule.next_round(schedule, given, history) {
+    (Schedule.next_round.calls.size > 0
+        or (identical(schedule, old @schedule) and identical(history, old @history)))
+      and (last Roster.present returned present and given == present)
+  }
+
+  claim before span.plan_round(_, number, given, own) {
+    number == (old @history).current_round()
+      and (last Roster.present returned present and given == present)
+      and Schedule.next_round.calls.size == 1
+      and (last Schedule.next_round returned plan and own == plan)
   }
 
   claim before Round.new(given, deadline, _) {
-    (last Schedule.next_round returned plan and given == plan)
+    (last span.plan_round returned plan and given == plan)
+      and has_no_repeats(given)
       and (last Clock.monotonic_micros returned now
         and deadline == now + (old @interval).micros() / 2)
   }
 
-  claim Schedule.next_round.calls.size == 1 and Round.new.calls.size == 1
+  claim span.plan_round.calls.size == 1 and Round.new.calls.size == 1
   claim last Round.new returned made and @round == made
+  claim last span.plan_round(_, _, _, own) returned _ and @schedule.plan == own
 
   present = @roster.present(Clock.monotonic())
   own = @schedule.next_round(present, @history)
@@ -113,6 +124,23 @@ fn Relay.send_starts(edit self) -> Bool {
   }
 
   true
+}
+
+fn Relay.end_round(edit self) {
+  // The history gets every impossible exchange, but no triangle that only spans wanted.
+  claim before History.add_round(_, closed, impossible) {
+    closed == (old @round).comparisons(old @schedule.plan)
+      and impossible == (old @round).impossible_links()
+  }
+
+  claim before Span.end_round(_, number, given) {
+    number == (old @history).current_round() and given == old @round
+  }
+
+  claim History.add_round.calls.size == 1 and Span.end_round.calls.size == (old @spans).size
+
+  for edit each in @spans { each.end_round(@history.current_round(), @round) }
+  @history.add_round(@round.comparisons(@schedule.plan), @round.impossible_links())
 }
 
 // Returns false if there will be no more datagrams.

@@ -47,7 +47,7 @@ data Figures { value: Text, samples: Size, path: Text }
 
 const no_figures = Figures { value: "unmeasured", samples: 0, path: "unmeasured" }
 
-// `impossible` has each station's count of impossible exchanges. `spans` has the shortest first.
+// `impossible` has each station's count of impossible exchanges.
 pub fn lines(
   roster: Roster,
   present: [Station],
@@ -60,12 +60,13 @@ pub fn lines(
   spec unranked =
     roster.stations().filter(station => not ranked.any(each => each.station == station))
 
-  // The lines are the verdict, the ranking, the other stations and the bad links, and no more.
-  claim result.size == 1 + ranked.size + unranked.size + links.size
-  claim result[0] == match clocks.wandering {
-    some(station) => "verdict wandering ".bytes + roster.name_of(station)
-    none => "verdict none".bytes
-  }
+  spec spans_begin = 1 + ranked.size + unranked.size + links.size
+
+  // The lines are the verdict, the ranking, the other stations, the bad links and the spans, and no
+  // more.
+  claim result.size >= spans_begin
+  claim result[spans_begin..] == spans.flat_map(each => span_lines(roster, each))
+  claim is_first_line(result[0], roster, clocks, spans)
 
   claim every i, each in ranked {
     result[1 + i] == clock_text(roster, present, impossible, each.station, figures_of(each))
@@ -109,15 +110,38 @@ fn unmeasured(roster: Roster, clocks: Ranking) -> List<Station> {
 
 // Most readers see only this line, so it falls back on the shortest span that names a clock.
 fn first_line(roster: Roster, clocks: Ranking, spans: [SpanRanking]) -> Text {
-  if clocks.wandering is none
-      and spans.first_where(each => each.clocks.wandering is not none) is some(found) {
-    return "{verdict_line(roster, found.clocks)} span={found.length}"
+  claim is_first_line(result, roster, clocks, spans)
+
+  decided = spans.filter(each => each.clocks.wandering is not none)
+  if clocks.wandering is none and decided.min_by(each => each.length) is some(shortest) {
+    return "{verdict_line(roster, shortest.clocks)} span={shortest.length}"
   }
 
   verdict_line(roster, clocks)
 }
 
+spec fn is_first_line(line: Text, roster: Roster, clocks: Ranking, spans: [SpanRanking]) -> Bool {
+  if clocks.wandering is not none or spans.all(each => each.clocks.wandering is none) {
+    return line == verdict_text(roster, clocks)
+  }
+
+  any shortest in spans {
+    shortest.clocks.wandering is not none
+      and spans.all(each => each.clocks.wandering is none or each.length >= shortest.length)
+      and line == verdict_text(roster, shortest.clocks) + " span={shortest.length}".bytes
+  }
+}
+
+spec fn verdict_text(roster: Roster, clocks: Ranking) -> [u8] {
+  match clocks.wandering {
+    some(station) => "verdict wandering ".bytes + roster.name_of(station)
+    none => "verdict none".bytes
+  }
+}
+
 fn verdict_line(roster: Roster, clocks: Ranking) -> Text {
+  claim result == verdict_text(roster, clocks)
+
   match clocks.wandering {
     some(station) => "verdict wandering {roster.name(station)}"
     none => "verdict none"
@@ -125,6 +149,22 @@ fn verdict_line(roster: Roster, clocks: Ranking) -> Text {
 }
 
 fn span_lines(roster: Roster, at_span: SpanRanking) -> List<Text> {
+  spec ranked = at_span.clocks.estimates
+  spec unranked =
+    roster.stations().filter(station => not ranked.any(each => each.station == station))
+
+  // The lines are the span's verdict, its ranking and the other stations, and no more.
+  claim result.size == 1 + ranked.size + unranked.size
+  claim result[0] == "span {at_span.length} ".bytes + verdict_text(roster, at_span.clocks)
+  claim every i, each in ranked {
+    result[1 + i] == span_clock_text(roster, at_span.length, each.station, figures_of(each))
+  }
+
+  claim every i, station in unranked {
+    shown = Figures { value: "unmeasured", samples: 0, path: "unmeasured" }
+    result[1 + ranked.size + i] == span_clock_text(roster, at_span.length, station, shown)
+  }
+
   SpanRanking { length, clocks } = at_span
   var all: List<Text> = ["span {length} {verdict_line(roster, clocks)}"]
   all.append(
@@ -136,7 +176,18 @@ fn span_lines(roster: Roster, at_span: SpanRanking) -> List<Text> {
   all
 }
 
+spec fn span_clock_text(roster: Roster, length: Int, station: Station, figures: Figures) -> [u8] {
+  "span {length} clock ".bytes
+    + roster.name_of(station)
+    + " ".bytes
+    + figures.value.bytes
+    + " samples={figures.samples} path=".bytes
+    + figures.path.bytes
+}
+
 fn span_clock_line(roster: Roster, length: Int, station: Station, figures: Figures) -> Text {
+  claim result == span_clock_text(roster, length, station, figures)
+
   Figures { value, samples, path } = figures
   "span {length} clock {roster.name(station)} {value} samples={samples} path={path}"
 }

@@ -205,6 +205,16 @@ pub fn Round.comparisons(self, plan: [Triangle]) -> List<Comparison> {
   })
 }
 
+// Whatever else a round measures, and however that goes, a plan gets the same comparisons from it.
+pub proof fn other_triangles_change_nothing(alone: Round, shared_round: Round, plan: [Triangle]) {
+  spec own = alone.attempts.size
+
+  require own <= shared_round.attempts.size and shared_round.attempts[..own] == alone.attempts
+  require every other in shared_round.attempts[own..] { not plan.has(other.triangle) }
+
+  claim shared_round.comparisons(plan) == alone.comparisons(plan)
+}
+
 // A link that's in two triangles has an exchange in each, so it can be here twice.
 pub fn Round.impossible_links(self) -> List<Link> {
   // Each exchange that was answered `impossible` counts once for each of its ends. No other counts.

@@ -1,6 +1,6 @@
 // Decides which triangles each round measures.
 import ./history { History }
-import ./planner { Planner, covers, is_among }
+import ./planner { Planner, covers, has_no_repeats, is_among }
 import ./station { Station, is_rising }
 import ./triangle { Triangle }
 
@@ -13,6 +13,7 @@ pub type Schedule {
   rounds_left: Size = 0,
 }
   claim @rounds_left < 8
+  claim has_no_repeats(@plan)
 
 pub fn Schedule.new() -> Schedule { Schedule { planner: Planner.new() } }
 

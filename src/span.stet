@@ -1,10 +1,12 @@
 // A longer averaging time. A span of N rounds takes a reading in every Nth, by plans of its own.
 import ./history { History }
+import ./planner { has_no_repeats, is_among }
 import ./ranking { Ranking }
 import ./round { Comparison, Round }
 import ./schedule { Schedule }
 import ./station { Station, is_rising }
 import ./triangle { Triangle }
+import ./unsteadiness
 
 const readings_kept = 200
 const max_spans = 4
@@ -42,13 +44,35 @@ pub type Span {
 }
   claim @readings.size <= 200
 
-pub fn Span.new(length: Length) -> Span { Span { length } }
+pub fn Span.new(length: Length) -> Span {
+  claim result.length == length and result.readings.is_empty()
+
+  Span { length }
+}
 
 fn Span.reads_in(self, number: Int) -> Bool { number % @length == 0 }
 
 // Returns the triangles that the span wants measured in the round with this number.
 pub fn Span.begin_round(edit self, number: Int, present: [Station]) -> List<Triangle> {
   require is_rising(present)
+  claim @length == old @length and @readings == old @readings
+
+  // Only presence at a reading matters.
+  claim if number % @length != 0 {
+    result.is_empty() and identical(self, old self)
+  } else {
+    result == @schedule.plan
+      and Schedule.next_round.calls.size == 1
+      and (every chosen in result { is_among(chosen, present) })
+      and result.is_empty() == (present.size < 3)
+  }
+
+  // A reading takes the place of a round in the span's own schedule, where no loop is retried.
+  claim before Schedule.next_round(schedule, given, history) {
+    identical(schedule, old @schedule)
+      and given == present
+      and every each: Triangle { not history.is_failing(each) }
+  }
 
   if not @reads_in(number) { return [] }
 
@@ -57,6 +81,16 @@ pub fn Span.begin_round(edit self, number: Int, present: [Station]) -> List<Tria
 }
 
 pub fn Span.end_round(edit self, number: Int, round: Round) {
+  // A reading has the whole triangles of the span's own plan, and no other round adds anything.
+  claim @readings
+    == if number % @length == 0 {
+      (old @readings).last_items(199) + [round.comparisons(@schedule.plan)]
+    } else {
+      old @readings
+    }
+
+  claim @length == old @length and identical(@schedule, old @schedule)
+
   if not @reads_in(number) { return }
   if @readings.size == readings_kept { _ = @readings.remove(0) }
   @readings.push(round.comparisons(@schedule.plan))
@@ -65,7 +99,27 @@ pub fn Span.end_round(edit self, number: Int, round: Round) {
 pub data SpanRanking { length: Length, clocks: Ranking }
 
 pub fn Span.rank(self) -> SpanRanking {
+  spec all = unsteadiness.samples(@readings)
+  claim result.length == @length and result.clocks == ranking.rank(@readings)
+
+  // A clock is named only from this span's readings, and only if it's over three times as unsteady
+  // as its own path and as every other clock there.
+  claim if result.clocks.wandering is some(station) {
+    ranking.was_compared(station, @readings)
+      and all.sum(each => each.exact_share(station))
+        > 9 * all.sum(each => each.exact_path_share(station))
+      and any named in result.clocks.estimates {
+        named.station == station and every other in result.clocks.estimates {
+          other.station == station or named.exact_variance() > 9 * other.exact_variance()
+        }
+      }
+  }
+
   SpanRanking { length: @length, clocks: ranking.rank(@readings) }
+}
+
+pub spec fn Span.wants(self, triangle: Triangle, number: Int) -> Bool {
+  number % @length == 0 and @schedule.plan.has(triangle)
 }
 
 // Returns what a round has to measure: its own plan, and then what only the spans want.
@@ -76,6 +130,28 @@ pub fn plan_round(
   own: [Triangle],
 ) -> List<Triangle> {
   require is_rising(present)
+
+  // The round's own triangles keep their places, and none is measured twice.
+  claim result.size >= own.size and result[..own.size] == own
+  claim if has_no_repeats(own) { has_no_repeats(result) }
+
+  // The others are just those of the spans that read in this round.
+  claim every each: Triangle {
+    result.has(each) == (own.has(each) or spans.any(span => span.wants(each, number)))
+  }
+
+  claim every at, span in spans {
+    span.length == (old spans)[at].length and span.readings == (old spans)[at].readings
+  }
+
+  claim every at, span in spans {
+    if number % span.length != 0 {
+      identical(span, (old spans)[at])
+    } else {
+      (every chosen in span.schedule.plan { is_among(chosen, present) })
+        and span.schedule.plan.is_empty() == (present.size < 3)
+    }
+  }
 
   var all = copy own
   for edit span in spans {
