@@ -42,9 +42,8 @@
 - When a station becomes absent, its triangles stop, and its partners wait for the next plan. That
   comes at once if no triangle is left, but an extra one keeps its plan going like any other.
 - Being a plan's extra triangle doesn't count as a turn in the ordinary rotation.
-- A span's plans follow the rules for ordinary triangles, with a reading in place of a round. So an
-  absence between two readings stops nothing, and a newcomer can wait seven readings.
-- A span's clock lines are in that span's own order, and not in that of the one-round lines.
+- An absence between two of a span's readings stops nothing there, and a newcomer can wait seven
+  readings for the span's next plan.
 - A span is written in digits alone, so `+10` is refused, and `010` is 10.
 - A station has one address. The latest `hello` wins, and a station that moves loses its unfinished
   exchanges. One whose address is taken by another is absent at once.

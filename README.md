@@ -28,28 +28,76 @@ clock ann 9.51e-5 samples=93 present path=5.48e-4 impossible=0
 clock bob unresolved samples=93 present path=4.15e-4 impossible=0
 ```
 
+A wander that's slow beside the interval is lost in the noise of one round, and takes a longer span to find. Here cy swings by 30 ms over 250 rounds, and the relay also looks across 40 and 1,000:
+
+```sh
+export STATIONS=ann:ann-0123456789abcdef,bob:bob-0123456789abcdef,cy:cy-0123456789abcdef
+export TEAM=tess:tess-0123456789abcdef
+tmp/main --listen 127.0.0.1:9123 --interval 20ms --tolerance 10ms --spans 40,1000 &
+sleep 1
+client="tmp/client --relay 127.0.0.1:9123"
+TOKEN=ann-0123456789abcdef $client station >/dev/null &
+TOKEN=bob-0123456789abcdef $client station >/dev/null &
+TOKEN=cy-0123456789abcdef $client station --wander 30ms >/dev/null &
+sleep 40
+TOKEN=tess-0123456789abcdef $client report
+kill $(jobs -p)
+```
+
+After 40 s, the longer span has had too few readings for a sample:
+
+```
+verdict wandering cy span=40
+clock cy unresolved samples=972 present path=1.45e-2 impossible=0
+clock ann unresolved samples=972 present path=1.67e-2 impossible=0
+clock bob unresolved samples=972 present path=1.80e-2 impossible=0
+span 40 verdict wandering cy
+span 40 clock cy 1.78e-2 samples=46 path=3.39e-4
+span 40 clock bob 6.73e-4 samples=46 path=1.70e-4
+span 40 clock ann unresolved samples=46 path=2.01e-4
+span 1000 verdict none
+span 1000 clock ann unmeasured samples=0 path=unmeasured
+span 1000 clock bob unmeasured samples=0 path=unmeasured
+span 1000 clock cy unmeasured samples=0 path=unmeasured
+```
+
 | Setting | Meaning |
 |-|-|
 | `--listen HOST:PORT` | Where stations dial in. With a HOST of `0.0.0.0`, each is answered from the address that it dialed |
 | `--interval 1s` | The time between rounds, from 10ms to 24h. An exchange crosses the network six times, and has half of this to finish |
 | `--tolerance 500us` | How much the offsets around a loop may be out by |
+| `--spans 10,100,1000` | One to four longer averaging times, in any order. Each is a different number of rounds, from 2 to 100,000. There are none by default |
 | `STATIONS` | `name:token` pairs for up to 64 stations. A name has 1 to 32 letters, digits, dashes, underscores or dots |
 | `TEAM` | The same, for those who may read reports |
 
 Use random tokens of 16 to 500 bytes, with no spaces. One token may be in both STATIONS and TEAM. Nothing is encrypted, so keep the relay on a network that you trust.
 
 ## The report
-It covers the last 1,000 rounds, and a restart empties it. It's made at most once a round, so `present` may be up to a round old.
+Apart from its spans, it covers the last 1,000 rounds, and a restart empties it. It's made at most once a round, so `present` may be up to a round old.
 
-- `verdict wandering NAME` names a clock that's over three times as unsteady as any other and as its own path, with an estimate over four standard errors above zero. That usually takes about 50 samples. Otherwise it's `verdict none`. A jump counts like any other sample, since it's a real fault in a clock, so one large jump can withhold every verdict for 1,000 rounds.
+- `verdict wandering NAME` names a clock that's over three times as unsteady as any other and as its own path, with an estimate over four standard errors above zero. That usually takes about 50 samples. Otherwise the first line is `verdict wandering NAME span=N`, from the shortest span that names a clock, or else `verdict none`. A jump counts like any other sample, since it's a real fault in a clock, so one large jump can withhold every verdict for 1,000 rounds.
 - `clock NAME VALUE samples=N present path=VALUE impossible=N` (or `absent`) lines have the least steady first. The value is the clock's own Allan deviation over one interval, by the three-cornered hat in its covariance form. It's `unresolved` if the estimate is negative, which is common for a good clock beside a much worse one. It's `unmeasured` until the clock has a sample, which is a triangle that closed in three rounds in a row.
   - `path` is how unsteady the station's path to the relay is. It's worked out and written as the clock's value is, from the same samples, with half of each exchange's DELAY in place of its offset. A change that slows both of the clock's links counts as positive. An `unresolved` path blocks a verdict just as a positive one of the same size would, and one that's long but steady blocks nothing.
   - `impossible` counts the exchanges that were answered `impossible` and had the station at either end, but not those that were lost, late or abandoned. It has no effect on the ranking or the verdict. A stopped clock shows here, in the exchanges that it opens. Both ends are counted, so with only three stations it ties with one partner.
 - `link NAME NAME failed=N passed=N miss_ps=N` lines list each link of a loop that was out by more than the tolerance in three of its latest five rounds. They count the link's loops that fail and pass, and give the largest miss. The likeliest culprit is first: the link that passes in the fewest loops, then the one that fails in the most, and then by name. It takes a fourth station to tell a loop's three links apart.
+- `span N verdict wandering NAME` (or `none`) begins each span, shortest first. A `span N clock NAME VALUE samples=N path=VALUE` line follows for every station, with the least steady at that span first. These are worked out just as for one round, so the value is the Allan deviation over N intervals.
 
 A plan of triangles lasts eight rounds. Beside its ordinary ones, which rotate, each new plan takes one failing loop that it lacks and whose stations are present. That's the one that was last in a plan longest ago, with ties going by the stations' names. So if everyone is present, nothing is lost and no other link is bad, a mended link leaves the report within eight rounds for each of its failing loops, and eight more.
 
 If a station's path to the relay is always slower one way, its offsets are out by half the difference. That cancels around every loop, so no report can show it. A passing delay on one way moves the clock's value just as a change in the clock would, but it moves `path` as much, so the clock isn't named. A path that slows one way just as it quickens the other can't be seen, since its delay stays the same, and that can get a steady clock named. A loop is also out by however far a clock drifts between its exchanges, which can be half an interval apart, so allow for that in `--tolerance`.
+
+## Spans
+Rounds count from 1 as the relay starts, idle ones too. Span N takes a reading in each round whose number is a multiple of N, and covers its latest 200 readings, even empty ones. Its sample is a triangle that closed in three of its readings in a row, and a lost reading is never made up.
+
+Each span has plans of its own, which last eight readings and rotate as the ordinary triangles do. They retry no loops. A triangle that several plans want is measured once. One that only spans want has no effect on the one-round ranking, the links or the retries, though its offsets are sent and its impossible exchanges are counted.
+
+A round starts 23 triangles at a time, with its own in the first batch, so that their probes don't all reach the relay at once. The batches are 5 ms apart, or a fiftieth of the interval if that's less, and share one deadline. Four spans of 64 stations can take five batches, so with an interval as short as 20ms, expect to lose some readings.
+
+**A verdict is slow to come.** It takes at least 17 samples, and usually about 50. With three stations, that's 19 readings at the least, and usually about 50. With more, a plan's eight readings give six samples of each triangle, so a clock that's in one triangle of each plan needs 23 readings, and usually about 70. At an interval of 1 s, 70 readings take 12 minutes at span 10, two hours at span 100 and 19 hours at span 1000.
+
+There are two limits:
+- A wander that repeats exactly within a span can't be seen at that span, since every reading finds the clock at the same point. Spans that aren't multiples of each other have fewer such blind spots in common.
+- One large jump can withhold a span's verdict for 200 readings.
 
 ## The protocol
 A datagram is one line of words, of at most 512 bytes. Stamps are whole nanoseconds from 0 to 2^63 - 1, from any epoch. A station needs no memory, and never resends: what's lost is measured again next round. src/client/station.stet is a whole one.
@@ -81,7 +129,7 @@ These start from datagrams that have been parsed, and from what the token check,
 
 **Pairing**
 - An address is never two stations, and becomes one only by that station's token. A station that moves first loses its unfinished exchanges.
-- A round has only triangles of stations that are present, and has at least one if three are. A new plan has all of them. A station that's present with two others for eight rounds in a row is in a triangle in one of those rounds. Sending each side's `start` is only tested.
+- A round's own plan has only triangles of stations that are present, and has at least one if three are. A new plan has all of them. A station that's present with two others for eight rounds in a row is in a triangle in one of those rounds. Sending each side's `start` is only tested.
 - A new plan has all of its ordinary triangles, which leave nobody out, and at most one more, which is a failing loop that they lack. A failing loop whose stations are present is left out of a new plan only for one whose turn is sooner, and each triangle of the plan then goes to the back of that line. That the ordinary triangles rotate as they would with no extra ones is only tested.
 
 **The ranking**
@@ -91,11 +139,17 @@ These start from datagrams that have been parsed, and from what the token check,
 - Each clock that has a sample is ranked once, with the least steady first. No clock is ranked or singled out unless it was in a triangle that closed.
 - A clock is singled out just when its estimate is positive, over nine times the size of every other and of its own path's, positive or negative, and over four standard errors. A clock and its path are compared before either is rounded. A standard error here is measured around zero, so a verdict takes more than 16 samples in which the clock's share isn't 0.
 
+**Spans**
+- No triangle is measured twice in a round. A round has all of its own plan, first and in order, and then just the triangles of the spans that read in it, whose stations are all present.
+- The round's own plan is made without looking at any span. The history gets that plan's closed triangles and no others, and they're the same whatever else was measured. So the same offsets give the same one-round ranking, links and retries.
+- A span changes only in rounds whose numbers are multiples of its length. It keeps its latest 200 readings, each with just the whole triangles of its own plan. That its plans last eight readings, leave nobody out and rotate is only tested.
+- A span's ranking is made from those readings alone, so all of the above about the ranking holds for it. It names a clock only if that's over three times as unsteady as every other and as its own path there.
+
 **Links**
 - A link is listed just when one of its loops was out by more than the tolerance in three of the latest five rounds in which it closed. Its counts, its largest miss and the order are as described above. That the first is really the culprit is only tested.
 
 **The report**
-- A new report is made from the latest 1,000 rounds that the history was given. Its lines have the verdict, each clock and each listed link, with the names and numbers that were found. A negative estimate, a clock's or its path's, is written as `unresolved`.
+- A new report is made from the latest 1,000 rounds that the history was given. Its lines have the verdict, each clock, each listed link and each span, with the names and numbers that were found. The first line has the one-round verdict if that names a clock, and otherwise that of the shortest span that names one. That the spans come shortest first is only tested. A negative estimate, a clock's or its path's, is written as `unresolved`.
 - A station's `impossible` has one for each exchange in those rounds that it was an end of, and whose last stamp was taken and found impossible. No other exchange counts, and a later move takes none away.
 - The pages have each line once and in order. They have at most 1,100 bytes below the heading, unless a single line has more.
 - The page that's chosen is the one that was asked for. A reader's later pages are of the report that it began, whatever others ask, while it's one of the latest 64 readers.
@@ -106,15 +160,16 @@ These start from datagrams that have been parsed, and from what the token check,
 - No index, sum or range check in the relay's own code can fail. That leaves out counters, and four assumptions that are checked at run time and marked by `panic`.
 
 ## What's only tested
-Besides the jobs named above: reading the settings, checking a token, keeping tokens out of the log, accepting a good `hello` or `report`, rate limits, parsing, passing probes and echoes on, the `impossible` reply, sending a page once it's been chosen, the pace of the rounds, giving the history every round, rotating partners, how well the verdict tells a wandering clock from chance or from a busy path, that a whole page fits in a datagram, answering from the address that was dialed, and the client.
+Besides the jobs named above: reading the settings, checking a token, keeping tokens out of the log, accepting a good `hello` or `report`, rate limits, parsing, passing probes and echoes on, the `impossible` reply, sending a page once it's been chosen, the pace of the rounds and of their batches, giving the history and the spans every round, rotating partners, how well the verdict tells a wandering clock from chance or from a busy path, that a whole page fits in a datagram, answering from the address that was dialed, and the client.
 
-The scripts in test/ run the built relay on a bad network, with 64 stations, a full history and two readers, and frozen while it holds a datagram. The last checks the real holds to a millisecond.
+The scripts in test/ run the built relay on a bad network, with 64 stations, a full history and two readers, with 64 stations and four spans, and frozen while it holds a datagram. The last checks the real holds to a millisecond.
 
 ## The code
 | In src/ | What it does |
 |-|-|
 | main, relay, request, roster | Settings, the socket's loop, parsing, and who is at which address |
 | station, triangle, planner, schedule | Choosing the pairs |
+| span | Each longer averaging time's plans and readings |
 | exchange, round | From stamps to offsets, and from offsets to closed triangles |
 | history, unsteadiness, ranking, loops, report, readers | From closed triangles to the report, and who is reading which |
 | loops_spec, proofs/ | The terms of the claims about links, and their proof |

@@ -3,7 +3,7 @@
 import net
 import ./report { Report }
 
-// The longest report takes about 250 KB.
+// The longest report takes about 280 KB.
 const max_readers = 64
 
 type Reader { address: net.Peer, report: Frozen<Report> }
