@@ -64,6 +64,7 @@ pub fn Relay.serve(edit self) {
   claim never uses Roster.dial_in except [Relay.greet]
   claim never uses History.report_page except [Relay.send_report]
   claim never uses Round.new except [Relay.start_round]
+  claim never uses Schedule.next_round except [Relay.start_round]
   claim never uses Span.begin_round except [Relay.start_round]
   claim never uses Span.end_round except [Relay.end_round]
   claim never uses History.add_round except [Relay.end_round]
@@ -322,9 +323,10 @@ fn Relay.tell(self, station: Station, line: Str) {
 
 fn Relay.send_report(edit self, route: Route, token: Str, page: Size) {
   // A report takes one of the team's tokens, and goes only to whoever sent that.
-  claim before History.report_page(_, reader, number, _, _, _) {
+  claim before History.report_page(_, reader, number, _, spans, _) {
     reader == route.sender
       and number == page
+      and identical(spans, old @spans)
       and any token_owner(_, given, tokens) returned :valid(_) {
         given == token and identical(tokens, old @team_tokens)
       }
