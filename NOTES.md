@@ -1,6 +1,9 @@
 # Notes
 
 ## Open questions about the spec
+- **What of a reader who is partway through a report when a clock is forgotten?** The ticket has the
+  team read without the record from the reply on, and rule 9 lets a reader finish. The rule wins, so
+  that reader's later pages still have the record. Any report that's begun afterward doesn't.
 - **It gives no protocol, and doesn't say who may dial in.** Each station has a token, and so does
   each member of the team. Datagrams are lines of text.
 - **What is a whole unit?** Stamps are in nanoseconds. An offset is half of a difference of stamps,
@@ -23,18 +26,20 @@
 5. An estimate that comes out negative is reported as unresolved, and never as a number.
 6. A link is reported only if offsets failed to add up around a loop that it's part of.
 7. One address is never two stations, so one clock can't be two corners of a triangle.
-8. Only the team gets reports. A stranger is told nothing but `denied`.
+8. Only the team gets reports, or has a clock forgotten. A stranger is told nothing but `denied`.
 9. I can finish reading a report while up to 63 others read theirs.
 10. My clock is never named unless it's over three times as unsteady as its own path.
 11. While its stations are present, a failing loop is tried again in its turn, and that costs no
     station its place in a plan.
-12. An impossible exchange is counted once for each of its two ends, and never gets into an estimate
-    or a loop.
+12. An impossible exchange is counted once for each of its two ends, until either is forgotten, and
+    never gets into an estimate or a loop.
 13. At every span, my clock is named only from whole triangles measured at that span's readings, and
     only if it's over three times as unsteady as every other clock and as its own path there.
 14. Spans cost no station its place in a plan, and the same offsets give the same one-round ranking
     and links with or without them.
 15. No triangle is measured twice in a round.
+16. Once my clock is forgotten, nothing that it measured until then counts for or against any clock.
+17. Forgetting another clock costs mine only the samples and impossible exchanges that the two shared.
 
 ## Other rules
 - A plan of triangles lasts eight rounds, and a newcomer waits for the next. If the stations don't
