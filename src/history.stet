@@ -14,16 +14,19 @@ import ./triangle { Link, Triangle }
 // outlast that clock's record in its partners', and be blamed on them.
 const rounds_kept = 1000
 
-// `tolerance` is how many picoseconds a loop may be out by.
+// `tolerance` is how many picoseconds a loop may be out by. Mending a clock mends no link, so loops
+// are judged by all of `rounds`, and clocks only by what hasn't been forgotten.
 pub type History {
   tolerance: i128,
   rounds: List<List<Comparison>> = [],
-  impossible: List<List<Link>> = [],  // each of those rounds' impossible exchanges
+  counted: List<List<Comparison>> = [],  // those rounds, without what's been forgotten
+  impossible: List<List<Link>> = [],     // their impossible exchanges, likewise
+  forgotten: List<Station> = [],         // in the round that's under way
   rounds_ended: Size = 0,
   latest: Frozen<Report>? = none,
   readers: Readers = Readers.new(),
 }
-  claim @rounds.size <= 1000 and @impossible.size == @rounds.size
+  claim @rounds.size <= 1000 and @counted.size == @rounds.size and @impossible.size == @rounds.size
   // So once another round has ended, the latest report can't pass for a current one.
   claim if @latest is some(made) { made.round <= @rounds_ended }
 
@@ -32,20 +35,47 @@ pub fn History.new(tolerance: i128) -> History { History { tolerance } }
 // The number of the round that's under way. The first is 1.
 pub fn History.current_round(self) -> Int { @rounds_ended + 1 }
 
-pub fn History.add_round(edit self, take closed: List<Comparison>, take impossible: List<Link>) {
+pub fn History.add_round(edit self, take closed: List<Comparison>, impossible: [Link]) {
   claim @rounds == (old @rounds).last_items(999) + [old closed]
-  claim @impossible == (old @impossible).last_items(999) + [old impossible]
-  claim @rounds_ended == old @rounds_ended + 1
+  claim @rounds_ended == old @rounds_ended + 1 and @forgotten.is_empty()
   claim @tolerance == old @tolerance and @latest == old @latest and @readers == old @readers
+
+  // All that the round measured counts, but for what it had of a clock that was forgotten in it.
+  claim @counted
+    == (old @counted).last_items(999)
+      + [(old closed).filter(each => not (old @forgotten).any(gone => each.triangle.has(gone)))]
+  claim @impossible
+    == (old @impossible).last_items(999)
+      + [impossible.filter(link => not (old @forgotten).any(gone => link.has(gone)))]
 
   if @rounds.size == rounds_kept {
     _ = @rounds.remove(0)
+    _ = @counted.remove(0)
     _ = @impossible.remove(0)
   }
 
+  @counted.push(closed.filter(each => not each.triangle.has_any(@forgotten)))
+  @impossible.push(
+    impossible.filter(link => not @forgotten.has(link.low) and not @forgotten.has(link.high))
+  )
   @rounds.push(closed)
-  @impossible.push(impossible)
+  @forgotten.clear()
   @rounds_ended += 1
+}
+
+// Drops the clock's triangles and impossible exchanges, up to the end of the round that's under
+// way. A reader who is partway through a report can still finish it.
+pub fn History.forget(edit self, station: Station) {
+  // There's nothing more to drop, so a request that's resent doesn't cost another report.
+  if @forgotten.has(station) { return }
+
+  for edit round in @counted { round.retain(closed => not closed.triangle.has(station)) }
+  for edit round in @impossible {
+    round.retain(link => link.low != station and link.high != station)
+  }
+
+  @forgotten.push(station)
+  @latest = none
 }
 
 pub fn History.failing_triangles(self) -> List<Triangle> {
@@ -76,8 +106,8 @@ fn count_ends(impossible: [List<Link>]) -> [Int; max_stations] {
 }
 
 // A reader's later pages are of the report that it began, so it can take its time over them. One
-// that isn't known, as when its address has changed, gets the latest. Only asking for page 1 makes
-// a new report, and one is made at most once a round, however often it's asked for.
+// that isn't known, as when its address has changed, gets the latest. That's kept, however often
+// it's asked for, until a clock is forgotten or page 1 is asked for after a round has ended.
 pub fn History.report_page(
   edit self,
   reader: net.Peer,
@@ -103,7 +133,7 @@ pub fn History.report_page(
           report.lines(
             roster,
             roster.present(now),
-            ranking.rank(@rounds),
+            ranking.rank(@counted),
             count_ends(@impossible),
             loops.bad_links(@rounds, @tolerance),
             spans.map(each => each.rank()),
@@ -117,7 +147,7 @@ pub fn History.report_page(
   } else {
     links = loops.bad_links(@rounds, @tolerance)
     impossible = count_ends(@impossible)
-    clocks = ranking.rank(@rounds)
+    clocks = ranking.rank(@counted)
     at_spans = spans.map(each => each.rank())
     lines = report.lines(roster, roster.present(now), clocks, impossible, links, at_spans)
     Frozen.of(Report.new(@rounds_ended, lines))

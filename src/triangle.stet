@@ -11,6 +11,10 @@ pub fn Triangle.has(self, station: Station) -> Bool {
   station == @a or station == @b or station == @c
 }
 
+pub fn Triangle.has_any(self, stations: [Station]) -> Bool {
+  stations.has(@a) or stations.has(@b) or stations.has(@c)
+}
+
 pub fn Triangle.corners(self) -> [Station; 3] { [@a, @b, @c] }
 
 // Each link is opposite the corner that has its position in `corners`.
