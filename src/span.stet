@@ -36,11 +36,13 @@ pub Lengths is FromText {
   }
 }
 
-// `readings` has the triangles that closed in each of the latest readings, even if none did.
+// `readings` has the triangles that closed in each of the latest readings, even if none did,
+// without what's been forgotten.
 pub type Span {
   pub readonly length: Length,
   pub readonly schedule: Schedule = Schedule.new(),
   pub readonly readings: List<List<Comparison>> = [],
+  pub readonly forgotten: List<Station> = [],  // in the round that's under way
 }
   claim @readings.size <= 200
 
@@ -81,19 +83,34 @@ pub fn Span.begin_round(edit self, number: Int, present: [Station]) -> List<Tria
 }
 
 pub fn Span.end_round(edit self, number: Int, round: Round) {
-  // A reading has the whole triangles of the span's own plan, and no other round adds anything.
+  spec closed = round.comparisons((old @schedule).plan)
+
+  // A reading has the whole triangles of the span's own plan, but for those of a clock that was
+  // forgotten in its round. No other round adds anything.
   claim @readings
     == if number % @length == 0 {
-      (old @readings).last_items(199) + [round.comparisons(@schedule.plan)]
+      (old @readings).last_items(199)
+        + [closed.filter(each => not (old @forgotten).any(gone => each.triangle.has(gone)))]
     } else {
       old @readings
     }
 
-  claim @length == old @length and identical(@schedule, old @schedule)
+  claim @length == old @length and identical(@schedule, old @schedule) and @forgotten.is_empty()
 
+  forgotten = replace(edit @forgotten, [])
   if not @reads_in(number) { return }
   if @readings.size == readings_kept { _ = @readings.remove(0) }
-  @readings.push(round.comparisons(@schedule.plan))
+  @readings.push(
+    round.comparisons(@schedule.plan).filter(each => not each.triangle.has_any(forgotten))
+  )
+}
+
+// Drops the clock's triangles, up to the end of the round that's under way.
+pub fn Span.forget(edit self, station: Station) {
+  if @forgotten.has(station) { return }
+
+  for edit reading in @readings { reading.retain(closed => not closed.triangle.has(station)) }
+  @forgotten.push(station)
 }
 
 pub data SpanRanking { length: Length, clocks: Ranking }

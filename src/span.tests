@@ -100,3 +100,17 @@ test "spans agree with a plain model, and share a round without measuring anythi
     )
   }
 }
+
+test "a span forgets a clock's triangles through the round of the request, and no others" {
+  asked_in = each(1..=12)
+  var span = Span.new(3)
+  for number in 1..=12 {
+    round = measured(span.begin_round(number, first_stations(6)), number)
+    if number == asked_in { span.forget(4) }
+    span.end_round(number, round)
+  }
+
+  both = [Triangle { a: 0, b: 1, c: 2 }, Triangle { a: 3, b: 4, c: 5 }]
+  expect span.readings.map(reading => reading.map(closed => closed.triangle))
+    == [3, 6, 9, 12].map(number => copy both[..if number <= asked_in { 1 } else { 2 }])
+}
