@@ -2,7 +2,7 @@
 //
 // Pairs laboratory clocks for two-way timing exchanges, to find the unsteady one. STATIONS has the
 // stations' names and tokens, as in `ann:TOKEN,bob:TOKEN`, and TEAM has those of the people who may
-// read reports.
+// read reports and have a clock's record forgotten.
 
 // One loop holds all of the state, so a panic anywhere would end the relay.
 must only panic explicitly

@@ -73,8 +73,13 @@ test "a station dials in with its token" {
 
 test "a flood of wrong tokens or of report requests is answered only up to a limit" {
   with_relay(() => {
-    (line, limit) =
-      each(("hello x", 30), ("hello {token("eve")}", 100), ("report {token("tess")}", 200))
+    (line, limit) = each(
+      ("hello x", 30),
+      ("hello {token("eve")}", 100),
+      ("report {token("tess")}", 200),
+      ("forget x cy", 30),
+      ("forget {token("eve")} cy", 100),
+    )
 
     // A scene's steps take time, so the relay is paused to have it meet all the requests at once.
     sim.set_max_delay(0ms)
@@ -224,6 +229,7 @@ test "a stranger, a reader and a station that has moved are each answered from w
     dial_in(names[..3])
     expect send("stranger", "{each("hello", "report")} x") == "denied\n"
     expect send("stranger", "report {token("tess")}").starts_with("report ")
+    expect send("stranger", "forget {token("tess")} cy") == "forgot cy\n"
     expect send("di", "hello {token("ann")}") == "welcome ann\n"
     _ = await_start("di", "bob")
   })
@@ -402,7 +408,13 @@ test "a stranger learns nothing, whoever is present and however close its guess"
   with_relay(() => {
     id = if each(true, false) { start_triangle() } else { "1" }
     for guess in ["ann", token(""), token("an"), token("anne"), token("tes"), token("TESS")] {
-      for request in ["hello {guess}", "report {guess}", "report {guess} 2"] {
+      for request in [
+        "hello {guess}",
+        "report {guess}",
+        "report {guess} 2",
+        "forget {guess} ann",
+        "forget {guess} eve",
+      ] {
         expect send("stranger", request) == "denied\n"
       }
     }
@@ -417,8 +429,13 @@ test "no token is logged, or put in a reply" {
   with_relay(() => {
     since = checkpoint()
     for name in ["ann", "tess", "eve"] {
-      for verb in ["hello", "report"] {
-        reply = send("stranger", "{verb} {token(name)}")
+      for (verb, rest) in [
+        ("hello", ""),
+        ("report", ""),
+        ("forget", " cy"),
+        ("forget", " {token(name)}"),
+      ] {
+        reply = send("stranger", "{verb} {token(name)}{rest}")
         expect reply != "" and not reply.contains(token(""))
       }
     }
@@ -479,6 +496,33 @@ test "a round in which nothing closes still counts, and breaks a run of three" {
     wait(10s)
     report = send("stranger", "report {token("tess")}")
     expect report.starts_with("report round=5 ") and report.count("unmeasured samples=0") == 4
+  })
+}
+
+test "a forget changes nothing unless it has a team token and one name, of a clock with a record" {
+  with_relay(() => {
+    for _ in 0..3 {
+      dial_in(names[..3])
+      ids = [await_start("ann", "bob"), await_start("bob", "cy"), await_start("cy", "ann")]
+      for at, id in ids { play(id, names[at], names[(at + 1) % 3], 0) }
+    }
+
+    dial_in(names[..3])
+    wait(10s)
+    before = send("stranger", "report {token("tess")}")
+    expect before.count(" samples=1 ") == 3
+    for (owner, rest, reply) in [
+      ("tess", " dee", "unknown\n"),
+      ("tess", " a/b", "unknown\n"),
+      ("tess", " tess", "unknown\n"),
+      ("tess", " di", "forgot di\n"),
+      ("ann", " cy", "denied\n"),
+      ("tess", "", ""),
+      ("tess", " cy bob", ""),
+    ] {
+      expect send("stranger", "forget {token(owner)}{rest}") == reply
+      expect send("stranger", "report {token("tess")}") == before
+    }
   })
 }
 

@@ -207,6 +207,7 @@ fn Relay.handle(edit self, route: Route, datagram: [u8], arrived: RelayTime) {
     :hello(token) => @greet(route, token)
     :stamped(id, stamps) => @pass_on(route.sender, id, stamps, arrived)
     :report(token, page) => @send_report(route, token, page)
+    :forget(token, name) => @forget(route, token, name)
   }
 }
 
@@ -343,6 +344,20 @@ fn Relay.send_report(edit self, route: Route, token: Str, page: Size) {
   if @pages.try_take(page_limit, Clock.monotonic()) is not :allowed { return }
   text = @history.report_page(route.sender, page, @roster, @spans, Clock.monotonic())
   @send(route, text.trim_end())
+}
+
+// The round goes on as it would have, and what it measures with the clock is dropped as it ends.
+fn Relay.forget(edit self, route: Route, token: Str, name: Str) {
+  match token_owner(route.sender, token, @team_tokens) {
+    :valid(_) => {}
+    :invalid => return @deny(route)
+    :try_later => return
+  }
+
+  station = @roster.find(name) else return @send(route, "unknown")
+  @history.forget(station)
+  for edit each in @spans { each.forget(station) }
+  @send(route, "forgot {name}")
 }
 
 // A short token isn't checked while its sender's address has made too many wrong guesses.

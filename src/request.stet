@@ -8,6 +8,7 @@ pub type Request =
   | hello(token: Text)
   | stamped(ExchangeId, Stamps)
   | report(token: Text, page: Size)
+  | forget(token: Text, name: Text)
 
 pub fn parse(datagram: [u8]) -> Request? {
   match (try datagram.utf8()).words().list() {
@@ -18,6 +19,7 @@ pub fn parse(datagram: [u8]) -> Request? {
     ["done", id, t4] => :stamped(try parse_id(id), :done(try parse_stamp(t4)))
     ["report", token] => :report(token, 1)
     ["report", token, page] => :report(token, try Size.of(try page.parse_digits(10)))
+    ["forget", token, name] => :forget(token, name)
     else => none
   }
 }

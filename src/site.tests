@@ -88,24 +88,34 @@ fn Site.await_starts(self, opener: Station) -> List<Start> {
   starts
 }
 
-// Plays all of this round's exchanges, and waits for it to end.
-pub fn Site.play_round(edit self, conditions: fn(Int) -> Conditions) {
-  for start in @starts {
-    Start { id, opener, responder, came: _ } = start
-    var near = conditions(opener), far = conditions(responder)
-    if @bad_links.any(bad => (bad.low, bad.high) == (opener, responder)) { far.ahead += 5ms }
-    if @bad_links.any(bad => (bad.high, bad.low) == (opener, responder)) { near.ahead += 5ms }
-    probe_arrives = least_transit + near.to_relay + far.from_relay
-    echo_leaves = probe_arrives + 10us
-    echo_arrives = echo_leaves + least_transit + far.to_relay + near.from_relay
-    (one, other) = (@sockets[opener], @sockets[responder])
-    _ = pass(one, "probe {id} {near.stamp(0s)}", other)
-    _ = pass(other, "echo {id} {far.stamp(probe_arrives)} {far.stamp(echo_leaves)}", one)
-    answer = pass(one, "done {id} {near.stamp(echo_arrives)}", one)
-    expect answer.starts_with(if near.is_stopped { "impossible " } else { "offset " })
-    _ = receive(other)
-  }
+// `midway` runs once the responder has the probe, and before it echoes.
+pub fn Site.play_exchange(self, start: Start, conditions: fn(Int) -> Conditions, midway: fn()) {
+  Start { id, opener, responder, came: _ } = start
+  var near = conditions(opener), far = conditions(responder)
+  if @bad_links.any(bad => (bad.low, bad.high) == (opener, responder)) { far.ahead += 5ms }
+  if @bad_links.any(bad => (bad.high, bad.low) == (opener, responder)) { near.ahead += 5ms }
+  probe_arrives = least_transit + near.to_relay + far.from_relay
+  echo_leaves = probe_arrives + 10us
+  echo_arrives = echo_leaves + least_transit + far.to_relay + near.from_relay
+  (one, other) = (@sockets[opener], @sockets[responder])
+  _ = pass(one, "probe {id} {near.stamp(0s)}", other)
+  midway()
+  _ = pass(other, "echo {id} {far.stamp(probe_arrives)} {far.stamp(echo_leaves)}", one)
+  verb = if near.is_stopped { "impossible " } else { "offset " }
+  expect pass(one, "done {id} {near.stamp(echo_arrives)}", one).starts_with(verb)
+  expect receive(other) is some(answer) and answer.starts_with(verb)
+}
 
+// Plays what's left of this round's exchanges.
+pub fn Site.play_exchanges(edit self, conditions: fn(Int) -> Conditions) {
+  for start in replace(edit @starts, []) {
+    @play_exchange(start, conditions, () => {})
+  }
+}
+
+// Does the same, and waits for the round to end.
+pub fn Site.play_round(edit self, conditions: fn(Int) -> Conditions) {
+  @play_exchanges(conditions)
   @rounds_played += 1
   @await_round()
 }
@@ -116,6 +126,12 @@ pub fn Site.round(self) -> Int { @rounds_played + 2 }
 // Plays until the round with this number has ended. `conditions` gets the round and the station.
 pub fn Site.play_through(edit self, last: Int, conditions: fn(Int, Int) -> Conditions) {
   for round in @round()..=last { @play_round(station => conditions(round, station)) }
+}
+
+// Plays until this round's exchanges are over, and stops before it ends.
+pub fn Site.play_into(edit self, round: Int, conditions: fn(Int, Int) -> Conditions) {
+  @play_through(round - 1, conditions)
+  @play_exchanges(station => conditions(round, station))
 }
 
 // The relay hears no more of this round's first exchange.
@@ -138,4 +154,8 @@ pub fn Site.report(self) -> List<Text> {
     lines.append(page.lines()[1..].map(line => Text(line)))
     if page.lines()[0].ends_with(" pages={number}") { return lines }
   }
+}
+
+pub fn Site.forget(self, name: Str) {
+  expect pass(@team, "forget {token("tess")} {name}", @team) == "forgot {name}\n"
 }
