@@ -1,7 +1,9 @@
 import net
 import tasks
 
-pub type Failure = denied | no_answer | report_kept_changing | socket_failed
+const max_sends = 5
+
+pub type Failure = denied | no_answer | report_kept_changing | socket_failed | unknown_station
 
 pub Failure is Shown {
   fn text(self) -> LogLine {
@@ -10,6 +12,7 @@ pub Failure is Shown {
       :no_answer => "the relay didn't answer"
       :report_kept_changing => "the report kept changing while it was being read"
       :socket_failed => "the socket failed"
+      :unknown_station => "unknown name: the relay has no such station"
     }
   }
 }
@@ -27,4 +30,17 @@ pub fn receive(socket: net.Socket, end: MonotonicTime) -> Text? fails Failure {
   }
 
   none
+}
+
+// Sends a request each second, until a message comes that `as_reply` accepts.
+pub fn ask<T: Owned>(socket: net.Socket, request: Str, as_reply: fn(Str) -> T?) -> T fails Failure {
+  for _ in 0..max_sends {
+    _ = Udp.write(socket, request)
+    end = Clock.monotonic() + 1s
+    while receive(socket, end) is some(message) {
+      if as_reply(message) is some(reply) { return reply }
+    }
+  }
+
+  fail :no_answer
 }

@@ -30,15 +30,10 @@ fn fetch_pages(socket: net.Socket, token: settings.Secret) -> Text? {
 }
 
 fn fetch_page(socket: net.Socket, token: settings.Secret, number: Int) -> Page {
-  for _ in 0..max_attempts {
-    _ = Udp.write(socket, "report {token.expose()} {number}\n")
-    end = Clock.monotonic() + 1s
-    while inbox.receive(socket, end) is some(message) {
-      if parse_page(message) is some(page) and page.number == number { return page }
-    }
-  }
-
-  fail Failure.no_answer
+  inbox.ask(socket, "report {token.expose()} {number}\n", message => {
+    page = try parse_page(message)
+    if page.number == number { page } else { none }
+  })
 }
 
 fn parse_page(message: Str) -> Page? {
