@@ -191,6 +191,22 @@ test "the pages of two reports are never mixed, and a repeated page is printed o
   })
 }
 
+test "nor are they mixed if a clock is forgotten between two sends of the request for page 1" {
+  with_played_relay("tess", "report", reader => {
+    ask = "report {token("tess")}"
+    expect answer("") == "{ask} 1\n"
+    expect write_bytes("relay", "", 1100ms).bytes() == "{ask} 1\n"
+
+    // The first reply comes late. By the second, the relay has moved the reader to the new report.
+    expect answer("report round=1 page=1 pages=2\nold\n") == "{ask} 2\n"
+    expect answer("report round=1 page=1 pages=2\nfirst\n") == "{ask} 1\n"
+    expect answer("report round=1 page=2 pages=2\nsecond\n") == ""
+    expect answer("report round=1 page=1 pages=2\nfirst\n") == "{ask} 2\n"
+    expect answer("report round=1 page=2 pages=2\nsecond\n") == ""
+    expect reader.wait_for_exit(1s) == 0 and reader.stdout() == "first\nsecond\n"
+  })
+}
+
 test "a report that keeps changing is an error after five tries, and not a hang" {
   with_played_relay("tess", "report", reader => {
     ask = "report {token("tess")}"

@@ -18,21 +18,33 @@ pub fn fetch_report(socket: net.Socket, token: settings.Secret) -> Text {
 
 // Returns none unless all of the pages are of the same report.
 fn fetch_pages(socket: net.Socket, token: settings.Secret) -> Text? {
-  first = fetch_page(socket, token, 1)
-  var text = first.body
+  first = fetch_page(socket, token, 1, _ => false)
+  var text = copy first.body
   for number in 2..=first.pages {
-    page = fetch_page(socket, token, number)
-    if page.round != first.round { return none }
+    page = fetch_page(socket, token, number, other => other.replaces(first))
+    if page.round != first.round or page.replaces(first) { return none }
     text.add(page.body)
   }
 
   text
 }
 
-fn fetch_page(socket: net.Socket, token: settings.Secret, number: Int) -> Page {
+// Forgetting a clock makes a second report of the same round. If the request for page 1 was resent
+// meanwhile, its second reply is the only sign that the later pages will be of that one.
+fn Page.replaces(self, first: Page) -> Bool {
+  @number == 1 and @round == first.round and self != first
+}
+
+// Returns the page with this number, or any other that `ends_wait` accepts.
+fn fetch_page(
+  socket: net.Socket,
+  token: settings.Secret,
+  number: Int,
+  ends_wait: fn(Page) -> Bool,
+) -> Page {
   inbox.ask(socket, "report {token.expose()} {number}\n", message => {
     page = try parse_page(message)
-    if page.number == number { page } else { none }
+    if page.number == number or ends_wait(page) { page } else { none }
   })
 }
 
