@@ -2,9 +2,10 @@
 """Runs 64 stations with the longest names and four spans, which all read in every 16th round.
 
 A busy machine can make an exchange late, so this goes on until every clock has six samples at every
-span. But the relay's socket mustn't drop a single datagram.
+span. But the relay's socket mustn't drop a single datagram. Then the wanderer is forgotten, and
+then all of the others.
 """
-from harness import PORT, Laboratory, relay, report
+from harness import PORT, Laboratory, as_team, relay, report
 
 NAMES = [f"station-{number:024}" for number in range(64)]
 SPANS = ["2", "4", "8", "16"]
@@ -29,3 +30,10 @@ with relay(NAMES, "--interval", "100ms", "--spans", ",".join(SPANS)):
     assert fewest >= 6
     assert [line[1] for line in lines] == [span for span in SPANS for _ in range(65)]
     assert lines[1][:4] == ["span", "2", "clock", NAMES[40]]
+
+    assert as_team("forget", NAMES[40]) == [["forgot", NAMES[40]]]
+    named = [line for line in report() if NAMES[40] in line and line[0] != "link"]
+    assert len(named) == 5 and all("samples=0" in line for line in named), named
+    for name in NAMES:
+        assert as_team("forget", name) == [["forgot", name]]
+    assert sum("samples=0" in line for line in report()) == 5 * 64

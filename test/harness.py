@@ -56,10 +56,10 @@ class Client:
                 return rest
 
 
-def report():
-    """Returns the report's lines, each as a list of words."""
+def as_team(*command):
+    """Runs the sample client, and returns its lines, each as a list of words."""
     text = subprocess.run(
-        [f"{os.environ['BIN']}/client", "--relay", f"127.0.0.1:{PORT}", "report"],
+        [f"{os.environ['BIN']}/client", "--relay", f"127.0.0.1:{PORT}", *command],
         env={**os.environ, "TOKEN": token("tess")},
         stdout=subprocess.PIPE,
         check=True,
@@ -67,6 +67,10 @@ def report():
         timeout=20,
     ).stdout
     return [line.split() for line in text.splitlines()]
+
+
+def report():
+    return as_team("report")
 
 
 class Laboratory:
