@@ -9,6 +9,7 @@ import ./round { Comparison }
 import ./span { Span }
 import ./station { Station, max_stations }
 import ./triangle { Link, Triangle }
+import ./unsteadiness
 
 // Old rounds are dropped for all clocks at once. If each kept its own, a jump in one clock could
 // outlast that clock's record in its partners', and be blamed on them.
@@ -29,6 +30,17 @@ pub type History {
   claim @rounds.size <= 1000 and @counted.size == @rounds.size and @impossible.size == @rounds.size
   // So once another round has ended, the latest report can't pass for a current one.
   claim if @latest is some(made) { made.round <= @rounds_ended }
+  claim every gone in @forgotten { has_no_record(gone, @counted, @impossible) }
+
+spec fn has_no_record(
+  station: Station,
+  counted: [List<Comparison>],
+  impossible: [List<Link>],
+) -> Bool {
+  not ranking.was_compared(station, counted) and every round in impossible {
+    every link in round { not link.has(station) }
+  }
+}
 
 pub fn History.new(tolerance: i128) -> History { History { tolerance } }
 
@@ -48,6 +60,8 @@ pub fn History.add_round(edit self, take closed: List<Comparison>, impossible: [
     == (old @impossible).last_items(999)
       + [impossible.filter(link => not (old @forgotten).any(gone => link.has(gone)))]
 
+  claim every gone in old @forgotten { has_no_record(gone, @counted, @impossible) }
+
   if @rounds.size == rounds_kept {
     _ = @rounds.remove(0)
     _ = @counted.remove(0)
@@ -66,6 +80,30 @@ pub fn History.add_round(edit self, take closed: List<Comparison>, impossible: [
 // Drops the clock's triangles and impossible exchanges, up to the end of the round that's under
 // way. A reader who is partway through a report can still finish it.
 pub fn History.forget(edit self, station: Station) {
+  // Just the clock's own record goes. The links, the retries and the readers keep all that they
+  // had.
+  claim @counted
+    == (old @counted).map(round => round.filter(each => not each.triangle.has(station)))
+  claim @impossible == (old @impossible).map(round => round.filter(link => not link.has(station)))
+  claim every each: Station {
+    @forgotten.has(each) == (each == station or (old @forgotten).has(each))
+  }
+
+  claim @rounds == old @rounds
+    and @tolerance == old @tolerance
+    and @rounds_ended == old @rounds_ended
+    and @readers == old @readers
+
+  // No report that was made before this round first forgot the clock is given to a new reader.
+  claim @latest == if (old @forgotten).has(station) { old @latest } else { none }
+
+  // Nothing that the clock measured is left to count, and no other loses a sample but a shared one.
+  claim has_no_record(station, @counted, @impossible)
+  claim unsteadiness.samples(@counted)
+      == unsteadiness.samples(old @counted).filter(each => not each.triangle.has(station)) by {
+    unsteadiness.only_shared_samples_are_lost(old @counted, @counted, station)
+  }
+
   // There's nothing more to drop, so a request that's resent doesn't cost another report.
   if @forgotten.has(station) { return }
 

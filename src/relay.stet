@@ -68,6 +68,8 @@ pub fn Relay.serve(edit self) {
   claim never uses Span.begin_round except [Relay.start_round]
   claim never uses Span.end_round except [Relay.end_round]
   claim never uses History.add_round except [Relay.end_round]
+  claim never uses History.forget except [Relay.forget]
+  claim never uses Span.forget except [Relay.forget]
 
   // On a machine with several addresses, a plain reply may leave from one that wasn't dialed.
   claim never uses Udp.reply except [Datagrams.reply_from]
@@ -348,6 +350,37 @@ fn Relay.send_report(edit self, route: Route, token: Str, page: Size) {
 
 // The round goes on as it would have, and what it measures with the clock is dropped as it ends.
 fn Relay.forget(edit self, route: Route, token: Str, name: Str) {
+  // Forgetting takes one of the team's tokens, and is of the station that was named.
+  claim before History.forget(_, station) {
+    name == (old @roster).name_of(station)
+      and any token_owner(_, given, tokens) returned :valid(_) {
+        given == token and identical(tokens, old @team_tokens)
+      }
+  }
+
+  // The reply `forgot` comes only after the history and every span have forgotten it.
+  claim before Datagrams.reply_from(_, to, from, bytes) {
+    to == route.sender
+      and from == route.dialed
+      and (bytes == "denied\n"
+        or bytes == "unknown\n"
+        or (History.forget called and Span.forget.calls.size == (old @spans).size))
+  }
+
+  claim after token_owner returned :valid(_) {
+    (old @roster).find(name) is none or History.forget called
+  }
+
+  // They forget it together, and nothing else in the relay changes.
+  claim History.forget.calls.size <= 1
+  claim (History.forget never called and identical(@spans, old @spans))
+    or any History.forget(_, station) returned _ {
+      every at, each in @spans { each.has_forgotten((old @spans)[at], station) }
+    }
+
+  claim @spans.size == (old @spans).size
+  claim identical(self, Relay { ..old self, history: @history, spans: @spans, denials: @denials })
+
   match token_owner(route.sender, token, @team_tokens) {
     :valid(_) => {}
     :invalid => return @deny(route)

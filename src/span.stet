@@ -45,9 +45,10 @@ pub type Span {
   pub readonly forgotten: List<Station> = [],  // in the round that's under way
 }
   claim @readings.size <= 200
+  claim every gone in @forgotten { not ranking.was_compared(gone, @readings) }
 
 pub fn Span.new(length: Length) -> Span {
-  claim result.length == length and result.readings.is_empty()
+  claim result.length == length and result.readings.is_empty() and result.forgotten.is_empty()
 
   Span { length }
 }
@@ -57,7 +58,7 @@ fn Span.reads_in(self, number: Int) -> Bool { number % @length == 0 }
 // Returns the triangles that the span wants measured in the round with this number.
 pub fn Span.begin_round(edit self, number: Int, present: [Station]) -> List<Triangle> {
   require is_rising(present)
-  claim @length == old @length and @readings == old @readings
+  claim @length == old @length and @readings == old @readings and @forgotten == old @forgotten
 
   // Only presence at a reading matters.
   claim if number % @length != 0 {
@@ -96,6 +97,7 @@ pub fn Span.end_round(edit self, number: Int, round: Round) {
     }
 
   claim @length == old @length and identical(@schedule, old @schedule) and @forgotten.is_empty()
+  claim every gone in old @forgotten { not ranking.was_compared(gone, @readings) }
 
   forgotten = replace(edit @forgotten, [])
   if not @reads_in(number) { return }
@@ -107,10 +109,30 @@ pub fn Span.end_round(edit self, number: Int, round: Round) {
 
 // Drops the clock's triangles, up to the end of the round that's under way.
 pub fn Span.forget(edit self, station: Station) {
+  claim @has_forgotten(old self, station)
+
+  // Nothing that the clock measured is left to count, and no other loses a sample but a shared one.
+  claim not ranking.was_compared(station, @readings)
+  claim unsteadiness.samples(@readings)
+      == unsteadiness.samples(old @readings).filter(each => not each.triangle.has(station)) by {
+    unsteadiness.only_shared_samples_are_lost(old @readings, @readings, station)
+  }
+
   if @forgotten.has(station) { return }
 
   for edit reading in @readings { reading.retain(closed => not closed.triangle.has(station)) }
   @forgotten.push(station)
+}
+
+// Just the clock's own triangles go, and the plans stay as they were.
+pub spec fn Span.has_forgotten(self, before: Span, station: Station) -> Bool {
+  @readings
+      == before.readings.map(reading => reading.filter(each => not each.triangle.has(station)))
+    and (every each: Station {
+      @forgotten.has(each) == (each == station or before.forgotten.has(each))
+    })
+    and @length == before.length
+    and identical(@schedule, before.schedule)
 }
 
 pub data SpanRanking { length: Length, clocks: Ranking }
