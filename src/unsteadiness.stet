@@ -211,10 +211,7 @@ proof fn closing_is_kept(triangle: Triangle, round: [Comparison], gone: Station)
   require not triangle.has(gone)
   claim closing_of(triangle, without(gone, round)) == closing_of(triangle, round)
 
-  if round.last() is some(last) {
-    closing_is_kept(triangle, round[..round.size - 1], gone)
-    prove round == round[..round.size - 1] + [last]
-  }
+  if round.last() is some(last) { closing_is_kept(triangle, round[..round.size - 1], gone) }
 }
 
 pub spec fn has_closed(triangle: Triangle, rounds: [List<Comparison>]) -> Bool {
