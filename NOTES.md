@@ -4,6 +4,10 @@
 - **What of a reader who is partway through a report when a clock is forgotten?** The ticket has the
   team read without the record from the reply on, and rule 9 lets a reader finish. The rule wins, so
   that reader's later pages still have the record. Any report that's begun afterward doesn't.
+- **Should a page's heading tell two reports of one round apart?** A `forget` can make a second, and
+  the ticket doesn't change the heading. So a reader can get pages of both without knowing, if the
+  relay has lost its place (its address changed, or 64 others asked), or if it resent page 1 and got
+  only the older reply. Another word in the heading would show that, but old clients would refuse it.
 - **It gives no protocol, and doesn't say who may dial in.** Each station has a token, and so does
   each member of the team. Datagrams are lines of text.
 - **What is a whole unit?** Stamps are in nanoseconds. An offset is half of a difference of stamps,
@@ -58,6 +62,7 @@
 - A station that has left stays in the ranking, as absent, until its samples are too old.
 - A station that moves keeps its samples, so if it has another clock there, that counts as a jump.
 - The relay doesn't refuse a token that has a space or is too long to send, but the client does.
+- Only wrong tokens limit `forget`. It doesn't count toward the 200 pages a second.
 - The sample client gives up on a report that changes five times while it's being read.
 - A negative estimate blocks a verdict just as a positive one of the same size would.
 - If the relay's own date is changed while a datagram is queued, that one hold is mistimed. Its

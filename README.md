@@ -68,14 +68,14 @@ span 1000 clock cy unmeasured samples=0 path=unmeasured
 | `--tolerance 500us` | How much the offsets around a loop may be out by |
 | `--spans 10,100,1000` | One to four longer averaging times, in any order. Each is a different number of rounds, from 2 to 100,000. There are none by default |
 | `STATIONS` | `name:token` pairs for up to 64 stations. A name has 1 to 32 letters, digits, dashes, underscores or dots |
-| `TEAM` | The same, for those who may read reports |
+| `TEAM` | The same, for those who may read reports and have a clock forgotten |
 
 Use random tokens of 16 to 500 bytes, with no spaces. One token may be in both STATIONS and TEAM. Nothing is encrypted, so keep the relay on a network that you trust.
 
 ## The report
-Apart from its spans, it covers the last 1,000 rounds, and a restart empties it. It's made at most once a round, so `present` may be up to a round old.
+Apart from its spans, it covers the last 1,000 rounds, and a restart empties it. It's made at most once a round, and again if a clock is forgotten, so `present` may be up to a round old.
 
-- `verdict wandering NAME` names a clock that's over three times as unsteady as any other and as its own path, with an estimate over four standard errors above zero. That usually takes about 50 samples. Otherwise the first line is `verdict wandering NAME span=N`, from the shortest span that names a clock, or else `verdict none`. A jump counts like any other sample, since it's a real fault in a clock, so one large jump can withhold every verdict for 1,000 rounds.
+- `verdict wandering NAME` names a clock that's over three times as unsteady as any other and as its own path, with an estimate over four standard errors above zero. That usually takes about 50 samples. Otherwise the first line is `verdict wandering NAME span=N`, from the shortest span that names a clock, or else `verdict none`. A jump counts like any other sample, since it's a real fault in a clock, so one large jump can withhold every verdict for 1,000 rounds, unless that clock is forgotten.
 - `clock NAME VALUE samples=N present path=VALUE impossible=N` (or `absent`) lines have the least steady first. The value is the clock's own Allan deviation over one interval, by the three-cornered hat in its covariance form. It's `unresolved` if the estimate is negative, which is common for a good clock beside a much worse one. It's `unmeasured` until the clock has a sample, which is a triangle that closed in three rounds in a row.
   - `path` is how unsteady the station's path to the relay is. It's worked out and written as the clock's value is, from the same samples, with half of each exchange's DELAY in place of its offset. A change that slows both of the clock's links counts as positive. An `unresolved` path blocks a verdict just as a positive one of the same size would, and one that's long but steady blocks nothing.
   - `impossible` counts the exchanges that were answered `impossible` and had the station at either end, but not those that were lost, late or abandoned. It has no effect on the ranking or the verdict. A stopped clock shows here, in the exchanges that it opens. Both ends are counted, so with only three stations it ties with one partner.
@@ -97,7 +97,22 @@ A round starts 23 triangles at a time, with its own in the first batch, so that 
 
 There are two limits:
 - A wander that repeats exactly within a span can't be seen at that span, since every reading finds the clock at the same point. Spans that aren't multiples of each other have fewer such blind spots in common.
-- One large jump can withhold a span's verdict for 200 readings.
+- One large jump can withhold a span's verdict for 200 readings, unless that clock is forgotten.
+
+## Forgetting a clock
+After you repair a clock or step it on purpose, have the relay forget its record:
+
+```sh
+TOKEN=tess-0123456789abcdef tmp/client --relay 127.0.0.1:9123 forget cy
+```
+
+This prints `forgot cy`, whether or not cy is present or has a record. It exits with 1 for an unknown name, a denial or no answer. It exits with 2 for a name that no station could have, or if the token and the name have over 503 bytes between them.
+
+What's forgotten runs up to and including the round in which the request is handled, and asking again forgets up to the new round.
+- Every triangle that had the clock as a corner leaves the estimates of all three corners, for one round and at every span. A new sample with it takes three later rounds, or readings. With only three stations, that's every sample.
+- Its impossible exchanges leave the counts of both their ends.
+
+Any report that's begun after the reply is without those, even in the same round. A reader who was partway through one finishes it as it was. Link lines, plans and retries stay as they would have been, since mending a clock mends no link. The station stays present, and exchanges that are under way finish and send their offsets.
 
 ## The protocol
 A datagram is one line of words, of at most 512 bytes. Stamps are whole nanoseconds from 0 to 2^63 - 1, from any epoch. A station needs no memory, and never resends: what's lost is measured again next round. src/client/station.stet is a whole one.
@@ -113,10 +128,12 @@ A datagram is one line of words, of at most 512 bytes. Stamps are whole nanoseco
 | | or `impossible ID`, if T3 is before T2 or the delay is negative | |
 | The team | | `report TOKEN`, and then `report TOKEN PAGE` for any more pages |
 | | `report round=R page=P pages=N` and that page's lines, or `denied` | |
+| The team | | `forget TOKEN NAME` |
+| | `forgot NAME`, `unknown` if NAME is no station's, or `denied` | |
 
 AHEAD is how far the other clock is ahead, and DELAY is the time in transit both ways. Both are in picoseconds, and may not fit in 64 bits. For the opener, AHEAD is `((T2 - T1 - probe's hold) - (T4 - T3 - echo's hold)) / 2`. The relay times each hold to the microsecond, from the kernel's receipt until just before it sends.
 
-Asking for page 1 makes a new report if a round has ended since the last one. Later pages that are asked for from the same address and port are of the same report. The relay remembers that for its latest 64 readers, so start again if a later page has another R. Anything else that's sent gets no reply, and nor do requests beyond 200 pages or 100 denials a second. After 30 wrong tries from an IP address, tokens under 16 bytes from it are checked only once every 2 s, and the rest get no reply.
+Asking for page 1 makes a new report if a round has ended or a clock has been forgotten since the last one. Later pages that are asked for from the same address and port are of the same report. The relay remembers that for its latest 64 readers, so start again if a later page has another R. The reports from before and after a `forget` can have the same R, so keep to one address and port, and start again too if a resent request for page 1 gets two different replies. Anything else that's sent gets no reply, and nor do requests beyond 200 pages or 100 denials a second. After 30 wrong tries from an IP address, tokens under 16 bytes from it are checked only once every 2 s, and the rest get no reply.
 
 ## What's proved
 These start from datagrams that have been parsed, and from what the token check, the kernel and the relay's clocks say. They rely on the claims of Stet's own libraries.
@@ -142,27 +159,33 @@ These start from datagrams that have been parsed, and from what the token check,
 **Spans**
 - No triangle is measured twice in a round. A round has all of its own plan, first and in order, and then just the triangles of the spans that read in it, whose stations are all present.
 - The round's own plan is made without looking at any span. The history gets that plan's closed triangles and no others, and they're the same whatever else was measured. So the same offsets give the same one-round ranking, links and retries.
-- A span changes only in rounds whose numbers are multiples of its length. It keeps its latest 200 readings, each with just the whole triangles of its own plan. That its plans last eight readings, leave nobody out and rotate is only tested.
+- A span changes only in rounds whose numbers are multiples of its length. It keeps its latest 200 readings, each with just the whole triangles of its own plan that haven't been forgotten. That its plans last eight readings, leave nobody out and rotate is only tested.
 - A span's ranking is made from those readings alone, so all of the above about the ranking holds for it. It names a clock only if that's over three times as unsteady as every other and as its own path there.
 
 **Links**
 - A link is listed just when one of its loops was out by more than the tolerance in three of the latest five rounds in which it closed. Its counts, its largest miss and the order are as described above. That the first is really the culprit is only tested.
 
 **The report**
-- A new report is made from the latest 1,000 rounds that the history was given. Its lines have the verdict, each clock, each listed link and each span, with the names and numbers that were found. The first line has the one-round verdict if that names a clock, and otherwise that of the shortest span that names one. That the spans come shortest first is only tested. A negative estimate, a clock's or its path's, is written as `unresolved`.
-- A station's `impossible` has one for each exchange in those rounds that it was an end of, and whose last stamp was taken and found impossible. No other exchange counts, and a later move takes none away.
+- A new report is made from the latest 1,000 rounds that the history was given, and its clock lines leave out what's been forgotten. Its lines have the verdict, each clock, each listed link and each span, with the names and numbers that were found. The first line has the one-round verdict if that names a clock, and otherwise that of the shortest span that names one. That the spans come shortest first is only tested. A negative estimate, a clock's or its path's, is written as `unresolved`.
+- A station's `impossible` has one for each exchange in those rounds that it was an end of, and whose last stamp was taken and found impossible. No other exchange counts, nor one that's been forgotten, and a later move takes none away.
 - The pages have each line once and in order. They have at most 1,100 bytes below the heading, unless a single line has more.
 - The page that's chosen is the one that was asked for. A reader's later pages are of the report that it began, whatever others ask, while it's one of the latest 64 readers.
 - A report takes one of the team's tokens, and goes only to its sender. A datagram that has no good token, and isn't from a station's address, is answered by `denied` or not at all. That says nothing of how long a reply takes, or of someone who forges a station's address.
 - Only a token that was checked and found wrong is denied.
 
+**Forgetting**
+- A clock is forgotten just when a request has one of the team's tokens and that station's name. The reply `forgot` comes only after the history and every span have forgotten it.
+- None of its triangles or impossible exchanges is then left to count, and nor are those of the round that's under way, when that ends. Later rounds count in full. A report that still had them is given only to a reader who had begun it.
+- Every sample and impossible exchange that the clock wasn't in stays just as it was, for one round and at every span.
+- Nothing changes in the rounds that links and retries are judged by, in the plans, in who is present or in the exchanges that are under way.
+
 **Panics**
 - No index, sum or range check in the relay's own code can fail. That leaves out counters, and four assumptions that are checked at run time and marked by `panic`.
 
 ## What's only tested
-Besides the jobs named above: reading the settings, checking a token, keeping tokens out of the log, accepting a good `hello` or `report`, rate limits, parsing, passing probes and echoes on, the `impossible` reply, sending a page once it's been chosen, numbering the rounds, the pace of the rounds and of their batches, giving the history and the spans every round, rotating partners, how well the verdict tells a wandering clock from chance or from a busy path, that a whole page fits in a datagram, answering from the address that was dialed, and the client.
+Besides the jobs named above: reading the settings, checking a token, keeping tokens out of the log, accepting a good `hello` or `report`, sending the replies to `forget`, rate limits, parsing, passing probes and echoes on, the `impossible` reply, sending a page once it's been chosen, numbering the rounds, the pace of the rounds and of their batches, giving the history and the spans every round, rotating partners, how well the verdict tells a wandering clock from chance or from a busy path, that a whole page fits in a datagram, answering from the address that was dialed, and the client.
 
-The scripts in test/ run the built relay on a bad network, with 64 stations, a full history and two readers, with 64 stations and four spans, and frozen while it holds a datagram. The last checks the real holds to a millisecond.
+The scripts in test/ run the built relay on a bad network, with 64 stations, a full history and two readers, with 64 stations and four spans, whose clocks are then forgotten, and frozen while it holds a datagram. The last checks the real holds to a millisecond.
 
 ## The code
 | In src/ | What it does |
@@ -173,4 +196,4 @@ The scripts in test/ run the built relay on a bad network, with 64 stations, a f
 | exchange, round | From stamps to offsets, and from offsets to closed triangles |
 | history, unsteadiness, ranking, loops, report, readers | From closed triangles to the report, and who is reading which |
 | loops_spec, proofs/ | The terms of the claims about links, and their proof |
-| client/ | The sample station, and the report's reader |
+| client/ | The sample station, the report's reader, and `forget` |
