@@ -150,7 +150,7 @@ These start from datagrams that have been parsed, and from what the token check,
 - A new plan has all of its ordinary triangles, which leave nobody out, and at most one more, which is a failing loop that they lack. A failing loop whose stations are present is left out of a new plan only for one whose turn is sooner, and each triangle of the plan then goes to the back of that line. That the ordinary triangles rotate as they would with no extra ones is only tested.
 
 **The ranking**
-- There's one sample for each time that a triangle closed in three rounds in a row, at rising times. It has each link's change of rate, to within 2 parts in 10^18, and that's exactly 0 for clocks that are only wrong or steadily fast. It has the same for half of each link's delay, and no delay gets a sample left out.
+- There's one sample for each time that a triangle closed in three rounds in a row, at rising times, unless it's been forgotten. It has each link's change of rate, to within 2 parts in 10^18, and that's exactly 0 for clocks that are only wrong or steadily fast. It has the same for half of each link's delay, and no delay gets a sample left out.
 - Where a sample's three changes add up to zero, a clock's share is what the three-cornered hat gives. A sample adds nothing to two clocks whose link was steady, whatever the third did.
 - A clock's estimate is half the mean of its shares, rounded down. So is its path's, whose share in each of those samples is the product of the changes in its two links' half delays. The square root that makes that a deviation is a library's, which is only tested.
 - Each clock that has a sample is ranked once, with the least steady first. No clock is ranked or singled out unless it was in a triangle that closed.
