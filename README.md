@@ -136,54 +136,63 @@ AHEAD is how far the other clock is ahead, and DELAY is the time in transit both
 Asking for page 1 makes a new report if a round has ended or a clock has been forgotten since the last one. Later pages that are asked for from the same address and port are of the same report. The relay remembers that for its latest 64 readers, so start again if a later page has another R. The reports from before and after a `forget` can have the same R, so keep to one address and port, and start again too if a resent request for page 1 gets two different replies. Anything else that's sent gets no reply, and nor do requests beyond 200 pages or 100 denials a second. After 30 wrong tries from an IP address, tokens under 16 bytes from it are checked only once every 2 s, and the rest get no reply.
 
 ## What's proved
-These start from datagrams that have been parsed, and from what the token check, the kernel and the relay's clocks say. They rely on the claims of Stet's own libraries.
+These start from datagrams that have been parsed, and from what the token check, the kernel and the relay's clocks say. They rely on the claims of Stet's own libraries. Two gaps apply throughout:
+- **Requests.** What's proved is what a `hello`, `report` or `forget` may do, given its token and name. That a good one is acted on, with the words that it came with, is only tested.
+- **Verdicts.** What's proved is how the estimates are worked out and compared, and not that the clock that's named is at fault. The estimates assume that different stations' clocks and paths vary independently. If they vary together, or by turns, a steady clock can be named, and `path` can be far too high or too low. REVIEWS.md has cases.
 
 **Offsets**
-- An offset is exact. Given the holds, and clocks that keep the relay's rate during the exchange, it's the true offset plus half the difference between the two ways' transit times, however long the holds were. A hold runs from the kernel's stamp to the relay's last reading of its clock before it passes the datagram on. If the date was put back to before that stamp, it runs from when the relay read the datagram. How close those times are to the truth is only tested.
+- An offset is exact, and has none of the time for which the relay held the probe or the echo. If both clocks keep the relay's rate during the exchange, it's the true offset plus half the difference between the two ways' transit times.
+- A hold is timed from the kernel's stamp to the relay's last reading of its clock before it passes the datagram on. If the date was put back to before that stamp, it's timed from when the relay read the datagram. How close those times are to the truth is only tested.
 - An exchange takes its probe, echo and last stamp once each, in order and from the right station's address, and gives an offset only from those. A datagram changes only the exchange that has its id, and only if it arrived by the deadline, half an interval into the round. That ids don't repeat is left to chance, at 63 random bits each.
 - The offset that was measured is sent to each end that still has an address, with the right sign and name.
-- A triangle counts just when all three of its exchanges were complete, and an impossible one never is. So it gets into no estimate or loop.
+- A triangle closes just when all three of its exchanges gave an offset. So an impossible exchange gets into no estimate or loop.
 
 **Pairing**
 - An address is never two stations, and becomes one only by that station's token. A station that moves first loses its unfinished exchanges.
-- A round's own plan has only triangles of stations that are present, and has at least one if three are. A new plan has all of them. A station that's present with two others for eight rounds in a row is in a triangle in one of those rounds. Sending each side's `start` is only tested.
-- A new plan has all of its ordinary triangles, which leave nobody out, and at most one more, which is a failing loop that they lack. A failing loop whose stations are present is left out of a new plan only for one whose turn is sooner, and each triangle of the plan then goes to the back of that line. That the ordinary triangles rotate as they would with no extra ones is only tested.
+- A round's own plan, which leaves out what only spans want, pairs only stations that are present. It has at least one triangle if three stations are, and a new plan has everyone who is present. A station that's present with two others for eight rounds in a row is in a triangle in one of those rounds. Sending each side's `start` is only tested.
+- A new plan has all of its ordinary triangles, which leave nobody out, and at most one more, which is a failing loop that they lack. Failing loops take turns: one whose stations are present is left out only for another that has waited longer since it was in a plan, with ties going by name. That the ordinary triangles rotate as they would with no extra ones is only tested.
 
 **The ranking**
-- There's one sample for each time that a triangle closed in three rounds in a row, at rising times, unless it's been forgotten. It has each link's change of rate, to within 2 parts in 10^18, and that's exactly 0 for clocks that are only wrong or steadily fast. It has the same for half of each link's delay, and no delay gets a sample left out.
-- Where a sample's three changes add up to zero, a clock's share is what the three-cornered hat gives. A sample adds nothing to two clocks whose link was steady, whatever the third did.
-- A clock's estimate is half the mean of its shares, rounded down. So is its path's, whose share in each of those samples is the product of the changes in its two links' half delays. The square root that makes that a deviation is a library's, which is only tested.
+- There's one sample for each time that a triangle closed in three rounds in a row, at rising times, unless it's been forgotten.
+- A sample has each link's change of rate, to within 2 parts in 10^18. That's exactly 0 if the link's measured offset is constant or grows at a steady rate. A sample has the same for half of each link's delay, and is never left out because of a delay.
+- A clock's share of a sample is the product of the changes on its two links, as seen from that clock. Where the sample's three changes add up to zero, that's what the three-cornered hat gives. Two clocks whose link was steady get no share, whatever the third did.
+- A clock's estimate is half the mean of its shares, rounded down. Its path's estimate is worked out in the same way, from the half delays in the same samples. The report shows their square roots, which come from a library and are only tested.
 - Each clock that has a sample is ranked once, with the least steady first. No clock is ranked or singled out unless it was in a triangle that closed.
-- A clock is singled out just when its estimate is positive, over nine times the size of every other and of its own path's, positive or negative, and over four standard errors. A clock and its path are compared before either is rounded. A standard error here is measured around zero, so a verdict takes more than 16 samples in which the clock's share isn't 0.
+- A clock is singled out just when its estimate passes three tests. An estimate is the square of the report's value, so nine times here is three times there. Where it's compared with a negative estimate, that one counts by its size.
+  - It's over nine times every other clock's. A clock that has no sample isn't compared.
+  - It's over nine times its path's, before either is rounded.
+  - It's over four standard errors above zero. Those are measured around zero, so a verdict takes more than 16 samples in which the clock's share isn't 0.
 
 **Spans**
 - No triangle is measured twice in a round. A round has all of its own plan, first and in order, and then just the triangles of the spans that read in it, whose stations are all present.
-- The round's own plan is made without looking at any span. The history gets that plan's closed triangles and no others, and they're the same whatever else was measured. So the same offsets give the same one-round ranking, links and retries.
-- A span changes only in rounds whose numbers are multiples of its length. It keeps its latest 200 readings, each with just the whole triangles of its own plan that haven't been forgotten. That its plans last eight readings, leave nobody out and rotate is only tested.
-- A span's ranking is made from those readings alone, so all of the above about the ranking holds for it. It names a clock only if that's over three times as unsteady as every other and as its own path there.
+- The round's own plan is made without looking at any span. Only that plan's closed triangles count toward the one-round ranking, the links and the retries. So the same offsets give the same results there, with or without spans.
+- A span takes readings only in rounds whose numbers are multiples of its length. It keeps its latest 200 readings, each with just the whole triangles of its own plan that haven't been forgotten. That its plans last eight readings, leave nobody out and rotate is only tested.
+- A span's ranking is made from those readings alone, and all of the above about the ranking holds for it, including the three tests for a verdict.
 
 **Links**
 - A link is listed just when one of its loops was out by more than the tolerance in three of the latest five rounds in which it closed. Its counts, its largest miss and the order are as described above. That the first is really the culprit is only tested.
 
 **The report**
-- A new report is made from the latest 1,000 rounds that the history was given, and its clock lines leave out what's been forgotten. Its lines have the verdict, each clock, each listed link and each span, with the names and numbers that were found. The first line has the one-round verdict if that names a clock, and otherwise that of the shortest span that names one. That the spans come shortest first is only tested. A negative estimate, a clock's or its path's, is written as `unresolved`.
-- A station's `impossible` has one for each exchange in those rounds that it was an end of, and whose last stamp was taken and found impossible. No other exchange counts, nor one that's been forgotten, and a later move takes none away.
+- Apart from its spans, a new report is made from the latest 1,000 rounds that were recorded. Its clock lines leave out what's been forgotten.
+- Its lines have the verdict, each clock, each listed link and each span, with the names and numbers that were found. A negative estimate, a clock's or its path's, is written as `unresolved`. That the spans come shortest first is only tested.
+- The first line has the one-round verdict if that names a clock, and otherwise that of the shortest span that names one.
+- A station's `impossible` counts just the exchanges in those 1,000 rounds that it was an end of, that were found impossible and that haven't been forgotten. A later move takes none away.
 - The pages have each line once and in order. They have at most 1,100 bytes below the heading, unless a single line has more.
-- The page that's chosen is the one that was asked for. A reader's later pages are of the report that it began, whatever others ask, while it's one of the latest 64 readers.
+- The page that's chosen is the one that was asked for. A reader's later pages are of the report that it began, whatever others ask, while it keeps its address and port and is one of the latest 64 readers. That it gets them isn't proved: when dozens read a long report at once, the sample client can give up (REVIEWS.md).
 - A report takes one of the team's tokens, and goes only to its sender. A datagram that has no good token, and isn't from a station's address, is answered by `denied` or not at all. That says nothing of how long a reply takes, or of someone who forges a station's address.
 - Only a token that was checked and found wrong is denied.
 
 **Forgetting**
-- A clock is forgotten just when a request has one of the team's tokens and that station's name. The reply `forgot` comes only after the history and every span have forgotten it.
+- A clock is forgotten only by a request that has one of the team's tokens and that station's name. The reply `forgot` comes only after it's been forgotten, for one round and at every span.
 - None of its triangles or impossible exchanges is then left to count, and nor are those of the round that's under way, when that ends. Later rounds count in full. A report that still had them is given only to a reader who had begun it.
 - Every sample and impossible exchange that the clock wasn't in stays just as it was, for one round and at every span.
 - Nothing changes in the rounds that links and retries are judged by, in the plans, in who is present or in the exchanges that are under way.
 
 **Panics**
-- No index, sum or range check in the relay's own code can fail. That leaves out counters, and four assumptions that are checked at run time and marked by `panic`.
+- No index, sum or range check in the relay's own code can fail. That leaves out the overflow of a running count, such as the number of rounds, and four assumptions that are checked at run time and marked by `panic`.
 
 ## What's only tested
-Besides the jobs named above: reading the settings, checking a token, keeping tokens out of the log, accepting a good `hello` or `report`, sending the replies to `forget`, rate limits, parsing, passing probes and echoes on, the `impossible` reply, sending a page once it's been chosen, numbering the rounds, the pace of the rounds and of their batches, giving the history and the spans every round, rotating partners, how well the verdict tells a wandering clock from chance or from a busy path, that a whole page fits in a datagram, answering from the address that was dialed, and the client.
+Besides the jobs named above: reading the settings, checking a token, keeping tokens out of the log, sending the replies to `forget`, rate limits, parsing, passing probes and echoes on, the `impossible` reply, sending a page once it's been chosen, numbering the rounds, the pace of the rounds and of their batches, recording every round in the history and the spans, rotating partners, how well the verdict tells a wandering clock from chance or from a busy path, that a whole page fits in a datagram, answering from the address that was dialed, and the client.
 
 The scripts in test/ run the built relay on a bad network, with 64 stations, a full history and two readers, with 64 stations and four spans, whose clocks are then forgotten, and frozen while it holds a datagram. The last checks the real holds to a millisecond.
 
