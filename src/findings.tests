@@ -2,6 +2,7 @@
 import math { tau }
 import random
 import server/scenarios
+import ./jitter
 import ./planner { Planner }
 import ./site { Conditions, Site, with_site }
 import ./station { Station }
@@ -70,6 +71,114 @@ test "a perfect clock isn't named, whichever ways a passing load slows its path"
     }
 
     expect site.report()[0] == "verdict none"
+  })
+}
+
+// The two numbers of a line such as
+// `clock cy 6.08e-3 samples=58 present path=4.50e-3 impossible=0`.
+fn value_and_path(line: Str) -> (F64, F64)? {
+  [_, _, value, _, _, path, _] = line.words().list()[..] else return none
+  (try value.to_float(), try path.strip_prefix("path=")?.to_float())
+}
+
+test "a perfect clock isn't named because each of its datagrams has a random delay" {
+  with_site(trio, site => {
+    for at in 0..100 {
+      for start in replace(edit site.starts, []) {
+        (up, down) = if start.opener == cy {
+          (jitter.up_probe[at], jitter.down_echo[at])
+        } else {
+          (jitter.up_echo[at], jitter.down_probe[at])
+        }
+
+        delayed = Conditions { to_relay: 1us * up, from_relay: 1us * down }
+        site.play_exchange(
+          start,
+          station => if station == cy { delayed } else { Conditions {} },
+          () => {},
+        )
+      }
+
+      site.play_steady_rounds(1)
+      if site.rounds_played is 60 | 80 | 100 {
+        lines = site.report()
+        expect lines[0] == "verdict none" and lines[1].starts_with("clock cy ")
+        expect value_and_path(lines[1]) is some((value, path))
+          and 5e-3 < value < 7e-3
+          and 4e-3 < path < 5e-3
+      }
+    }
+  })
+}
+
+// Plays 60 rounds, and returns the report. Each list has the conditions of ann, bob and cy.
+fn report_when_all_alternate(odd: [Conditions; 3], even: [Conditions; 3]) -> List<Text> {
+  var lines = List<Text>()
+  with_site(trio, site => {
+    site.play_through(61, (round, station) => if round % 2 == 1 {
+      odd[station]
+    } else {
+      even[station]
+    })
+
+    lines = site.report()
+  })
+
+  lines
+}
+
+const calm = Conditions {}
+const slow_to_relay = Conditions { to_relay: 4ms }
+const slow_each_way = Conditions { to_relay: 2ms, from_relay: 2ms }
+
+test "a perfect clock isn't named because its path and a partner's are slow by turns" {
+  expect report_when_all_alternate([calm, calm, slow_to_relay], [slow_each_way, calm, calm]) == [
+    "verdict none",
+    "clock cy 2.82e-3 samples=58 present path=2.82e-3 impossible=0",
+    "clock ann 0 samples=58 present path=2.82e-3 impossible=0",
+    "clock bob 0 samples=58 present path=unresolved impossible=0",
+  ]
+}
+
+test "nor because its path and both of its partners' are" {
+  expect report_when_all_alternate(
+    [calm, calm, slow_to_relay],
+    [slow_to_relay, slow_to_relay, calm],
+  )
+    == [
+      "verdict none",
+      "clock cy 5.65e-3 samples=58 present path=2.82e-3 impossible=0",
+      "clock ann 0 samples=58 present path=2.82e-3 impossible=0",
+      "clock bob 0 samples=58 present path=2.82e-3 impossible=0",
+    ]
+}
+
+test "nor because its partners' paths are slow together, while its own is steady" {
+  expect report_when_all_alternate([slow_to_relay, slow_to_relay, calm], [calm; 3])[..2]
+    == ["verdict none", "clock cy 2.82e-3 samples=58 present path=2.82e-3 impossible=0"]
+}
+
+test "a clock has to beat its own path, though a partner's is slow in the other rounds" {
+  (ahead, value, verdict) = each((7ms, "9.89e-3", "wandering cy"), (5ms, "7.07e-3", "none"))
+  odd = [calm, calm, Conditions { ..slow_each_way, ahead }]
+  expect report_when_all_alternate(odd, [slow_each_way, calm, calm])[..2]
+    == ["verdict {verdict}", "clock cy {value} samples=58 present path=2.82e-3 impossible=0"]
+}
+
+test "paths that are slow by turns get no perfect clock named at a span" {
+  with_site(trio, "10", site => {
+    site.play_through(600, (round, station) => {
+      paths = if round / 10 % 2 == 1 {
+        [calm, calm, slow_to_relay]
+      } else {
+        [slow_each_way, calm, calm]
+      }
+
+      paths[station]
+    })
+
+    expect site.report()[0] == "verdict none"
+    expect lines_at(10, site)[..2] == ["verdict none", "clock cy 2.82e-4 samples=58 path=2.82e-4"]
   })
 }
 
