@@ -1,4 +1,5 @@
 // What the team is told about clocks and networks whose true behavior is known.
+import arrays
 import math { tau }
 import random
 import server/scenarios
@@ -163,6 +164,30 @@ test "a clock has to beat its own path, though a partner's is slow in the other 
   odd = [calm, calm, Conditions { ..slow_each_way, ahead }]
   expect report_when_all_alternate(odd, [slow_each_way, calm, calm])[..2]
     == ["verdict {verdict}", "clock cy {value} samples=58 present path=2.82e-3 impossible=0"]
+}
+
+test "whatever the three paths do, a named clock is over three times as unsteady as its own" {
+  set_time_limit(120s)
+
+  // Each station's round trip is this much longer in odd rounds than in even ones.
+  swings = [each(-4ms, 0ms, 4ms), each(-4ms, 0ms, 4ms), each(-4ms, 0ms, 4ms)]
+  is_one_way = each(false, true)
+  even = Conditions { to_relay: 4ms, from_relay: 4ms }
+  var odd = arrays.map(swings, swing => if is_one_way {
+    Conditions { ..even, to_relay: 4ms + swing }
+  } else {
+    Conditions { to_relay: 4ms + swing / 2, from_relay: 4ms + swing / 2 }
+  })
+
+  odd[each(0..3)].ahead = each(0ms, 5ms)
+  lines = report_when_all_alternate(odd, [even; 3])
+  for at, name in trio {
+    if lines[0] != "verdict wandering {name}" { continue }
+
+    // What alternates by x seconds has an Allan deviation of x * sqrt(2) at 1 s.
+    true_path = (swings[at] / 2).float_seconds().abs() * F64(2).sqrt()
+    expect lines[1].words().get(2)?.to_float() is some(value) and value > 3.0 * true_path
+  }
 }
 
 test "paths that are slow by turns get no perfect clock named at a span" {

@@ -1,6 +1,7 @@
 // How many microseconds a proxy delays each of one station's probes and echoes by, for 100 rounds.
-// They're Python's `random.Random("191071 KIND").random() * 0.02` s, with a KIND such as `up probe`.
-// Up is toward the relay. Over these rounds, the delays on its two links happen to share nothing.
+// They're Python's `random.Random("191071 KIND").random() * 0.02` s, with a KIND such as
+// `up probe`. Up is toward the relay. Over these rounds, the delays on its two links happen to
+// share nothing.
 
 pub const up_probe: List<Int> = [
   8372, 13014, 3442, 10499, 19604, 5326, 9059, 8573, 5385, 2499, 8142, 327, 14929, 7818, 4312,

@@ -29,6 +29,12 @@ pub fn rank(rounds: [List<Comparison>]) -> Ranking {
     all.sum(each => each.exact_share(station)) > 9 * all.sum(each => each.exact_path_share(station))
   }
 
+  // That's so of the path as it really was, whatever its partners' paths did.
+  claim if result.wandering is some(station) {
+    4 * all.sum(each => each.exact_share(station))
+      > 9 * all.sum(each => each.exact_own_square(station))
+  }
+
   // Each clock that has a sample is ranked once, by its own samples, with the least steady first.
   claim every each in result.estimates { each.is_from(all) }
   claim every station: Station {

@@ -147,6 +147,8 @@ pub fn Span.rank(self) -> SpanRanking {
     ranking.was_compared(station, @readings)
       and all.sum(each => each.exact_share(station))
         > 9 * all.sum(each => each.exact_path_share(station))
+      and 4 * all.sum(each => each.exact_share(station))
+        > 9 * all.sum(each => each.exact_own_square(station))
       and any named in result.clocks.estimates {
         named.station == station and every other in result.clocks.estimates {
           other.station == station or named.exact_variance() > 9 * other.exact_variance()

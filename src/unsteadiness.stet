@@ -263,6 +263,26 @@ pub spec fn Sample.exact_path_share(self, station: Station) -> Int {
   0
 }
 
+// The square of twice the change in a station's own delay, which is the half delays of its two
+// links, less that of the third, all halved. Doubling it keeps it whole.
+pub spec fn Sample.exact_own_square(self, station: Station) -> Int {
+  Changes { ab, bc, ca } = @paths
+  if station == @triangle.a { return (ca + ab - bc) * (ca + ab - bc) }
+  if station == @triangle.b { return (ab + bc - ca) * (ab + bc - ca) }
+  if station == @triangle.c { return (bc + ca - ab) * (bc + ca - ab) }
+  0
+}
+
+// Starts from what really happened. However the three paths changed, and however those changes are
+// related, each station's square has its own path's change and nothing of its partners'.
+pub proof fn finds_each_path_alone(s: Sample, a: Int, b: Int, c: Int) {
+  require s.paths.ab == a + b, s.paths.bc == b + c, s.paths.ca == c + a
+
+  claim s.exact_own_square(s.triangle.a) == 4 * a * a
+  claim s.exact_own_square(s.triangle.b) == 4 * b * b
+  claim s.exact_own_square(s.triangle.c) == 4 * c * c
+}
+
 // Where the loop adds up, a share is just what the usual three-cornered hat gives.
 pub proof fn is_the_three_cornered_hat(s: Sample) {
   require s.offsets.ab + s.offsets.bc + s.offsets.ca == 0
