@@ -1,6 +1,11 @@
 # Notes
 
 ## Open questions about the spec
+- **Should two partners' paths be able to get a steady clock named?** They can. Say that ann's way to
+  the relay is 4 ms slower in odd rounds. For 100 rounds so is bob's, and for 100 more his way back
+  is slower in the even ones. Then cy has a value of 2.83e-3, its first path estimate cancels out,
+  and its own path is steady, so it's named. That meets rule 10, which is taken to be about a clock's
+  measured value, and it follows the owner's formulas. To stop it, they would have to change.
 - **What of a reader who is partway through a report when a clock is forgotten?** The ticket has the
   team read without the record from the reply on, and rule 9 lets a reader finish. The rule wins, so
   that reader's later pages still have the record. Any report that's begun afterward doesn't.
@@ -32,7 +37,8 @@
 7. One address is never two stations, so one clock can't be two corners of a triangle.
 8. Only the team gets reports, or has a clock forgotten. A stranger is told nothing but `denied`.
 9. I can finish reading a report while up to 63 others read theirs.
-10. My clock is never named unless it's over three times as unsteady as its own path.
+10. My clock is never named unless it's over three times as unsteady as its own path, whatever its
+    partners' paths do.
 11. While its stations are present, a failing loop is tried again in its turn, and that costs no
     station its place in a plan.
 12. An impossible exchange is counted once for each of its two ends, until either is forgotten, and
@@ -64,6 +70,8 @@
 - The relay doesn't refuse a token that has a space or is too long to send, but the client does.
 - Only wrong tokens limit `forget`. It doesn't count toward the 200 pages a second.
 - The sample client gives up on a report that changes five times while it's being read.
+- The three exchanges of a triangle aren't at quite the same time, so each link's change of rate is
+  taken at its own times, and a station's own delay is worked out from those changes.
 - A negative estimate blocks a verdict just as a positive one of the same size would.
 - If the relay's own date is changed while a datagram is queued, that one hold is mistimed. Its
   exchange may then be lost, be `impossible`, or give an offset that's out by half the error.

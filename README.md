@@ -77,14 +77,22 @@ Apart from its spans, it covers the last 1,000 rounds, and a restart empties it.
 
 - `verdict wandering NAME` names a clock that's over three times as unsteady as any other and as its own path, with an estimate over four standard errors above zero. That usually takes about 50 samples. Otherwise the first line is `verdict wandering NAME span=N`, from the shortest span that names a clock, or else `verdict none`. A jump counts like any other sample, since it's a real fault in a clock, so one large jump can withhold every verdict for 1,000 rounds, unless that clock is forgotten.
 - `clock NAME VALUE samples=N present path=VALUE impossible=N` (or `absent`) lines have the least steady first. The value is the clock's own Allan deviation over one interval, by the three-cornered hat in its covariance form. It's `unresolved` if the estimate is negative, which is common for a good clock beside a much worse one. It's `unmeasured` until the clock has a sample, which is a triangle that closed in three rounds in a row.
-  - `path` is how unsteady the station's path to the relay is. It's worked out and written as the clock's value is, from the same samples, with half of each exchange's DELAY in place of its offset. A change that slows both of the clock's links counts as positive. An `unresolved` path blocks a verdict just as a positive one of the same size would, and one that's long but steady blocks nothing.
+  - `path` is how unsteady the station's path to the relay is. It's written as the clock's value is, and is whichever of two estimates from the same samples is larger in size, or the second on a tie. An `unresolved` path blocks a verdict just as a positive one of the same size would, and one that's long but steady blocks nothing.
+    - The first is worked out as the clock's own is, with half of each exchange's DELAY in place of its offset. A change that slows both of the clock's links counts as positive.
+    - The second is half the mean square of the change of rate in the station's own delay. In a triangle, that's the half DELAYs of its two links, less that of the third, all halved.
   - `impossible` counts the exchanges that were answered `impossible` and had the station at either end, but not those that were lost, late or abandoned. It has no effect on the ranking or the verdict. A stopped clock shows here, in the exchanges that it opens. Both ends are counted, so with only three stations it ties with one partner.
 - `link NAME NAME failed=N passed=N miss_ps=N` lines list each link of a loop that was out by more than the tolerance in three of its latest five rounds. They count the link's loops that fail and pass, and give the largest miss. The likeliest culprit is first: the link that passes in the fewest loops, then the one that fails in the most, and then by name. It takes a fourth station to tell a loop's three links apart.
 - `span N verdict wandering NAME` (or `none`) begins each span, shortest first. A `span N clock NAME VALUE samples=N path=VALUE` line follows for every station, with the least steady at that span first. These are worked out just as for one round, so the value is the Allan deviation over N intervals.
 
 A plan of triangles lasts eight rounds. Beside its ordinary ones, which rotate, each new plan takes one failing loop that it lacks and whose stations are present. That's the one that was last in a plan longest ago, with ties going by the stations' names. So if everyone is present, nothing is lost and no other link is bad, a mended link leaves the report within eight rounds for each of its failing loops, and eight more.
 
-If a station's path to the relay is always slower one way, its offsets are out by half the difference. That cancels around every loop, so no report can show it. A passing delay on one way moves the clock's value just as a change in the clock would, but it moves `path` as much, so the clock isn't named. A path that slows one way just as it quickens the other can't be seen, since its delay stays the same, and that can get a steady clock named. A loop is also out by however far a clock drifts between its exchanges, which can be half an interval apart, so allow for that in `--tolerance`.
+If a station's path to the relay is always slower one way, its offsets are out by half the difference. That cancels around every loop, so no report can show it. A passing delay on one way moves the clock's value just as a change in the clock would, but it moves `path` as much, so the clock isn't named. A loop is also out by however far a clock drifts between its exchanges, which can be half an interval apart, so allow for that in `--tolerance`.
+
+A verdict has these limits, for one round and at every span:
+- A clock on a jittery network has to wander more to be named, since the jitter counts in its `path`.
+- A partner's path can raise a clock's `path`, and so withhold a verdict.
+- A steady clock can be named if its two partners wander or age alike, since offsets can't tell that from the third clock's moving the other way. Passing delays on both partners' paths can have the same effect, if they move both offsets alike while their DELAYs rise together at some times and by turns at others.
+- A path that slows one way just as it quickens the other can't be seen, since its delay stays the same, and that can get a steady clock named.
 
 ## Spans
 Rounds count from 1 as the relay starts, idle ones too. Span N takes a reading in each round whose number is a multiple of N, and covers its latest 200 readings, even empty ones. Its sample is a triangle that closed in three of its readings in a row, and a lost reading is never made up.
@@ -138,7 +146,7 @@ Asking for page 1 makes a new report if a round has ended or a clock has been fo
 ## What's proved
 These start from datagrams that have been parsed, and from what the token check, the kernel and the relay's clocks say. They rely on the claims of Stet's own libraries. Two gaps apply throughout:
 - **Requests.** What's proved is what a `hello`, `report` or `forget` may do, given its token and name. That a good one is acted on, with the words that it came with, is only tested.
-- **Verdicts.** What's proved is how the estimates are worked out and compared, and not that the clock that's named is at fault. The estimates assume that different stations' clocks and paths vary independently. If they vary together, or by turns, a steady clock can be named, and `path` can be far too high or too low. REVIEWS.md has cases.
+- **Verdicts.** What's proved is how the estimates are worked out and compared, and not that the clock that's named is at fault. A clock's estimate assumes that its two partners vary independently. "The report" above gives the limits.
 
 **Offsets**
 - An offset is exact, and has none of the time for which the relay held the probe or the echo. If both clocks keep the relay's rate during the exchange, it's the true offset plus half the difference between the two ways' transit times.
@@ -156,11 +164,12 @@ These start from datagrams that have been parsed, and from what the token check,
 - There's one sample for each time that a triangle closed in three rounds in a row, at rising times, unless it's been forgotten.
 - A sample has each link's change of rate, to within 2 parts in 10^18. That's exactly 0 if the link's measured offset is constant or grows at a steady rate. A sample has the same for half of each link's delay, and is never left out because of a delay.
 - A clock's share of a sample is the product of the changes on its two links, as seen from that clock. Where the sample's three changes add up to zero, that's what the three-cornered hat gives. Two clocks whose link was steady get no share, whatever the third did.
-- A clock's estimate is half the mean of its shares, rounded down. Its path's estimate is worked out in the same way, from the half delays in the same samples. The report shows their square roots, which come from a library and are only tested.
+- A clock's estimate is half the mean of its shares, rounded down. Its path has the larger in size of the two estimates that are described above, from the same samples. The report shows their square roots, which come from a library and are only tested.
+- Where the change in each link's half delay is the sum of its two ends' changes, a station's second path estimate has just its own, whatever its partners' paths do. Jitter that differs from one exchange to the next is shared among all three, and that's only tested.
 - Each clock that has a sample is ranked once, with the least steady first. No clock is ranked or singled out unless it was in a triangle that closed.
 - A clock is singled out just when its estimate passes three tests. An estimate is the square of the report's value, so nine times here is three times there. Where it's compared with a negative estimate, that one counts by its size.
   - It's over nine times every other clock's. A clock that has no sample isn't compared.
-  - It's over nine times its path's, before either is rounded.
+  - It's over nine times each of its path's two estimates, before any is rounded.
   - It's over four standard errors above zero. Those are measured around zero, so a verdict takes more than 16 samples in which the clock's share isn't 0.
 
 **Spans**

@@ -66,6 +66,7 @@ pub fn rank(rounds: [List<Comparison>]) -> Ranking {
     estimates.push(unsteadiness.estimate(station, samples) else continue)
   }
 
+  prove every each in estimates { was_compared(each.station, rounds) }
   ranked = least_steady_first(estimates)
   wandering = singled_out(ranked)
   Ranking { estimates: ranked, wandering }
@@ -97,13 +98,14 @@ pub spec fn is_ranked(estimates: [Estimate]) -> Bool {
   }
 }
 
-// Four standard errors and three times the deviation, both squared. The estimates of its path and
-// of another clock have to be beaten whichever their signs are.
+// Four standard errors and three times the deviation, both squared. Both estimates of its path, and
+// that of each other clock, have to be beaten whichever their signs are.
 pub spec fn stands_out(clock: Estimate, all: [Estimate]) -> Bool {
   total = clock.total.value()
   total > 0
     and total * total > 16 * clock.squares.value()
     and -total < 9 * clock.path_total.value() < total
+    and 9 * clock.own_squares.value() < 4 * total
     and every other in all {
       other.station == clock.station
         or -clock.exact_variance() < 9 * other.exact_variance() < clock.exact_variance()
@@ -178,5 +180,5 @@ fn is_far_above(estimate: Estimate, other: Estimate) -> Bool {
 
 // The two are from the same samples, so their totals compare as their variances would unrounded.
 fn is_far_above_its_path(estimate: Estimate) -> Bool {
-  estimate.total.compare(estimate.path_total.abs().mul_int(lead * lead)) > 0
+  estimate.total.mul_int(4).compare(estimate.path_quarters().abs().mul_int(lead * lead)) > 0
 }

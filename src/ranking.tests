@@ -32,10 +32,12 @@ test "nobody is singled out among perfect clocks, or on the first few samples" {
 }
 
 // A station's estimate, with this variance and no spread.
-fn certain(station: Station, variance: Int, path: Int = 0) -> Estimate {
+fn certain(station: Station, variance: Int, path: Int = 0, own_path: Int = 0) -> Estimate {
   total = Integer.from_int(200 * variance)
   squares = Integer.from_int(400 * variance * variance)
-  Estimate { station, samples: 100, total, squares, path_total: Integer.from_int(200 * path) }
+  path_total = Integer.from_int(200 * path)
+  own_squares = Integer.from_int(800 * own_path).magnitude
+  Estimate { station, samples: 100, total, squares, path_total, own_squares }
 }
 
 test "a negative estimate blocks a verdict just as a positive one of the same size would" {
@@ -46,11 +48,11 @@ test "a negative estimate blocks a verdict just as a positive one of the same si
   expect singled_out([certain(0, 901)] + others) == 0
 }
 
-test "a clock has to have over nine times its path's variance, whichever that one's sign is" {
-  path = each(100, -100)
+test "a clock has to have over nine times its path's larger variance, whichever that one's sign is" {
+  (path, own_path) = each((100, 0), (-100, 0), (-100, 99), (0, 100), (-99, 100), (100, 100))
   others = [certain(1, 0), certain(2, 0)]
-  expect singled_out([certain(0, 900, path)] + others) is none
-  expect singled_out([certain(0, 901, path)] + others) == 0
+  expect singled_out([certain(0, 900, path, own_path)] + others) is none
+  expect singled_out([certain(0, 901, path, own_path)] + others) == 0
 }
 
 test "rounding doesn't name a clock that's just three times as unsteady as its path" {

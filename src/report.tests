@@ -8,6 +8,7 @@ fn estimate(station: Station, total: Int, path_total: Int) -> Estimate {
     total: Integer.from_int(total),
     squares: Integer.from_int(0),
     path_total: Integer.from_int(path_total),
+    own_squares: big.Nat.from_u64(0),
   }
 }
 

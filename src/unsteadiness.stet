@@ -7,6 +7,9 @@
 //
 // A delay on one way of a station's path moves both of its offsets too. But it also shows in the
 // exchanges' delays, which a clock's change doesn't, so those give the path an estimate of its own.
+// The same product does for one, and also catches partners' paths that vary together. But it can
+// come to nothing, by chance or if they vary by turns, so a second is made from the station's own
+// delay, and the larger counts.
 import big { Integer }
 import ./exchange { Reading }
 import ./round { Comparison }
@@ -248,6 +251,16 @@ fn Sample.path_share(self, corner: Station) -> Integer {
   Integer.from_i128(toward).mul(Integer.from_i128(away))
 }
 
+fn Sample.own_square(self, corner: Station) -> big.Nat {
+  require @triangle.has(corner)
+  claim result.value() == @exact_own_square(corner)
+
+  (toward, away) = @paths.beside(corner, @triangle)
+  opposite = @paths.ab + @paths.bc + @paths.ca - toward - away
+  doubled = Integer.from_i128(toward + away - opposite).magnitude
+  doubled.mul(doubled)
+}
+
 // A station has no share in a sample of other clocks.
 pub spec fn Sample.exact_share(self, station: Station) -> Int {
   if station == @triangle.a { return -@offsets.ca * @offsets.ab }
@@ -316,9 +329,10 @@ pub proof fn a_steady_pair_is_not_blamed(s: Sample) {
 pub data Estimate {
   station: Station,
   samples: Size,
-  total: Integer,       // the sum of its shares
-  squares: Integer,     // the sum of their squares
-  path_total: Integer,  // the sum of its path's shares, in the same samples
+  total: Integer,        // the sum of its shares
+  squares: Integer,      // the sum of their squares
+  path_total: Integer,   // the sum of its path's shares, in the same samples
+  own_squares: big.Nat,  // and of the squares of twice the change in its own delay
 } where samples > 0
 
 // Returns none if the station is in no sample.
@@ -329,20 +343,22 @@ pub fn estimate(station: Station, all: [Sample]) -> Estimate? {
   own = all.filter(each => each.triangle.has(station))
   if own.is_empty() { return none }
   var total = Integer.from_int(0), squares = Integer.from_int(0)
-  var path_total = Integer.from_int(0)
+  var path_total = Integer.from_int(0), own_squares = big.Nat.from_u64(0)
   for at, each in own {
     invariant total.value() == own[..at].sum(done => done.exact_share(station))
     invariant squares.value()
       == own[..at].sum(done => done.exact_share(station) * done.exact_share(station))
     invariant path_total.value() == own[..at].sum(done => done.exact_path_share(station))
+    invariant own_squares.value() == own[..at].sum(done => done.exact_own_square(station))
 
     share = each.share(station)
     total = total.add(share)
     squares = squares.add(share.mul(share))
     path_total = path_total.add(each.path_share(station))
+    own_squares = own_squares.add(each.own_square(station))
   }
 
-  Estimate { station, samples: own.size, total, squares, path_total }
+  Estimate { station, samples: own.size, total, squares, path_total, own_squares }
 }
 
 // Whether the estimate counts each of its station's samples once, and nothing else.
@@ -351,6 +367,7 @@ pub spec fn Estimate.is_from(self, all: [Sample]) -> Bool {
     and @total.value() == all.sum(each => each.exact_share(@station))
     and @squares.value() == all.sum(each => each.exact_share(@station) * each.exact_share(@station))
     and @path_total.value() == all.sum(each => each.exact_path_share(@station))
+    and @own_squares.value() == all.sum(each => each.exact_own_square(@station))
 }
 
 // Half the mean of the shares, rounded down.
@@ -370,18 +387,37 @@ pub fn Estimate.deviation(self) -> big.Nat? {
   allan_deviation(@total, @samples)
 }
 
-pub fn Estimate.path_deviation(self) -> big.Nat? {
-  claim (result is none) == (@path_total.value() < 0)
-  claim if result is some(root) {
-    root == allan_variance(@path_total, @samples).magnitude.sqrt()
-  }
-
-  allan_deviation(@path_total, @samples)
+// Whether the path's first estimate is negative, and larger in size than its second.
+pub spec fn Estimate.has_unresolved_path(self) -> Bool {
+  4 * @path_total.value() < -@own_squares.value()
 }
 
+// Four times the total of whichever of the path's two estimates is larger in size. A tie goes to
+// the second.
+pub fn Estimate.path_quarters(self) -> Integer {
+  spec first = 4 * @path_total.value()
+  spec second = @own_squares.value()
+  claim result.value() == if first > second or -first > second { first } else { second }
+
+  shared = @path_total.mul_int(4)
+  own = Integer.from_sign_and_magnitude(false, @own_squares)
+  if shared.abs().compare(own) > 0 { shared } else { own }
+}
+
+pub fn Estimate.path_deviation(self) -> big.Nat? {
+  claim (result is none) == @has_unresolved_path()
+  claim if result is some(root) {
+    root == allan_variance(@path_quarters(), 4 * @samples).magnitude.sqrt()
+  }
+
+  allan_deviation(@path_quarters(), 4 * @samples)
+}
+
+// A number of samples, or four times that for a total that's in quarters.
+type Count = Int where 0 < it <= 4 << 56
+
 // In parts per 10^36. It's rounded down, so it's negative if the total is.
-fn allan_variance(total: Integer, samples: Size) -> Integer {
-  require samples > 0
+fn allan_variance(total: Integer, samples: Count) -> Integer {
   claim result.value() == total.value().floor_div(2 * samples)
 
   division = total.div_rem_floor(Integer.from_int(2 * samples)) else panic("samples isn't 0")
@@ -390,9 +426,7 @@ fn allan_variance(total: Integer, samples: Size) -> Integer {
 
 // In parts per 10^18. Nothing can have a negative variance, so such an estimate gives none, and not
 // a zero that would pass for perfect.
-fn allan_deviation(total: Integer, samples: Size) -> big.Nat? {
-  require samples > 0
-
+fn allan_deviation(total: Integer, samples: Count) -> big.Nat? {
   variance = allan_variance(total, samples)
   if variance.negative { none } else { variance.magnitude.sqrt() }
 }

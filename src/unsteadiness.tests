@@ -54,15 +54,36 @@ test "a negative estimate has no deviation" {
 }
 
 test "a change that slows both of a clock's links is its path's, and one that's split is negative" {
-  (ab, bc, expected) = each((4000, 4000, "1414213562"), (4000, 0, "0"), (4000, -4000, "unresolved"))
+  // A change on one link alone is half of it in each station's own delay.
+  (ab, bc, expected) = each(
+    (4000, 4000, ["0", "1414213562", "0"]),
+    (4000, 0, ["707106781"; 3]),
+    (4000, -4000, ["1414213562", "unresolved", "1414213562"]),
+  )
   var rounds = List.filled_by(3, second => round_at(second, 0, 0, 0))
   for edit round in rounds { round[0].bc.delay = 9000 }
   rounds[2][0].ab.delay += ab
   rounds[2][0].bc.delay += bc
   paths = [0, 1, 2].filter_map(station => estimate(station, samples(rounds)))
   expect paths.map(made => made.path_deviation()?.decimal() else "unresolved")
-    == ["0", expected, "0"]
+    == expected[..].map(text => Text(text))
   expect paths.all(made => made.total.is_zero())
+}
+
+test "a path has whichever estimate is larger in size, and the second on a tie" {
+  (first, second, expected) =
+    each((9, 4, 3), (4, 9, 3), (-4, 9, 3), (-9, 9, 3), (-10, 9, none), (0, 0, 0))
+  zero = Integer.from_int(0)
+  made = Estimate {
+    station: 0,
+    samples: 1,
+    total: zero,
+    squares: zero,
+    path_total: Integer.from_int(2 * first),
+    own_squares: Integer.from_int(8 * second).magnitude,
+  }
+
+  expect made.path_deviation()?.to_u64() == expected
 }
 
 test "a sample needs three rounds in a row, at rising times" {
