@@ -5,7 +5,7 @@ import random
 import server/scenarios
 import ./jitter
 import ./planner { Planner }
-import ./site { Conditions, Site, with_site }
+import ./site { Conditions, Site, connect, read_page, with_site }
 import ./station { Station }
 import ./triangle { Link, Triangle }
 
@@ -636,6 +636,27 @@ test "forgetting a clock that was stepped shows the wanderer, and costs others o
     expect counts_of("samples", site) == [138, 132, 132, 132, 0, 132]
     site.play_through(305, s01_wanders_and_s04_steps)
     expect counts_of("samples", site)[4] == 5
+  })
+}
+
+// Returns the words of a page's heading that have its round and its report's id.
+fn round_and_id(page: Str) -> (Text, Text) {
+  ["report", round, _, _, id] =
+    page.lines()[0].words().list()[..] else panic("no id in {page.lines()[0]}")
+  (round, id)
+}
+
+test "the reports from before and after a clock is forgotten have one round, but different ids" {
+  with_site(numbered(42), site => {
+    site.play_into(6, steady)
+    expect site.report()[1].starts_with("clock s00 ") and counts_of("samples", site) == [2; 42]
+    (reader, other, new_port) = (connect(), connect(), connect())
+    (round, id) = round_and_id(read_page(reader, 1))
+    site.forget("s00")
+    later = round_and_id(read_page(other, 1))
+    expect later.0 == round and later.1 != id
+    expect round_and_id(read_page(reader, 2)) == (round, id)
+    expect round_and_id(read_page(new_port, 2)) == later
   })
 }
 

@@ -4,7 +4,7 @@ import sim
 import sockets { Datagrams, Received }
 import tasks
 import server/scenarios {
-  checkpoint, main_host, run_command, send_sigterm, udp_connect_to, wait, write_bytes,
+  checkpoint, kill, main_host, run_command, send_sigterm, start, udp_connect_to, wait, write_bytes,
 }
 
 with scenarios
@@ -404,6 +404,22 @@ test "page 1 is up to date, and a reader's later pages match it whatever others 
   })
 }
 
+test "a report's id has 1 to 20 letters or digits, and isn't used again after a restart" {
+  with_relay(() => {
+    ids = List.filled_by(2, _ => {
+      heading = Text(send("stranger", "report {token("tess")}").lines()[0])
+      kill()
+      start([])
+      Text(
+        heading.strip_prefix("report round=0 page=1 pages=1 id=") else panic("no id in {heading}")
+      )
+    })
+
+    expect ids[0] != ids[1]
+    expect ids.all(id => 1 <= id.size <= 20 and id.bytes.all(b => b.is_letter() or b.is_digit()))
+  })
+}
+
 test "a stranger learns nothing, whoever is present and however close its guess" {
   with_relay(() => {
     id = if each(true, false) { start_triangle() } else { "1" }
@@ -447,12 +463,12 @@ test "no token is logged, or put in a reply" {
 // Plays an exchange in which the responder is `ahead` by that many nanoseconds. Only the way back
 // takes any time, and half of that comes off the offset.
 fn play(id: Str, opener: Str, responder: Str, ahead: Int, way_back: Int = 0) {
-  start = 1_000_000_000
-  _ = send(opener, "probe {id} {start}")
+  began = 1_000_000_000
+  _ = send(opener, "probe {id} {began}")
   _ = receive(responder)
-  _ = send(responder, "echo {id} {start + ahead} {start + ahead}")
+  _ = send(responder, "echo {id} {began + ahead} {began + ahead}")
   _ = receive(opener)
-  expect send(opener, "done {id} {start + way_back}").starts_with("offset {id} ")
+  expect send(opener, "done {id} {began + way_back}").starts_with("offset {id} ")
   _ = receive(responder)
 }
 

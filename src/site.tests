@@ -50,7 +50,7 @@ pub fn with_site(names: [Text], spans: Str = "", scene: fn(edit Site)) {
   )
 }
 
-fn connect() -> net.Socket {
+pub fn connect() -> net.Socket {
   :ok(socket) = Udp.connect("127.0.0.1", 8090) else panic("the relay is listening")
   socket
 }
@@ -146,11 +146,15 @@ fn Conditions.stamp(self, elapsed: Duration) -> Int {
   (if @is_stopped { 1h } else { 1h + elapsed + @ahead }).micros() * 1000
 }
 
+pub fn read_page(reader: net.Socket, number: Int) -> Text {
+  pass(reader, "report {token("tess")} {number}", reader)
+}
+
 pub fn Site.report(self) -> List<Text> {
   var lines = List<Text>(), number = 0
   loop {
     number += 1
-    page = pass(@team, "report {token("tess")} {number}", @team)
+    page = read_page(@team, number)
     lines.append(page.lines()[1..].map(line => Text(line)))
     if page.lines()[0].ends_with(" pages={number}") { return lines }
   }

@@ -5,16 +5,18 @@ import server/scenarios {
 }
 import ../main as relay
 import ../request
+import ./proxy { Proxy }
 
 with scenarios
 
 fn token(name: Str) -> Text { "the-secret-token-of-{name}" }
 
-fn with_relay(names: [Text], scene: fn()) {
+fn with_relay(names: [Text], options: [Text] = [], scene: fn()) {
   stations = names.map(name => "{name}:{token(name)}").join(",")
   scenarios.run(
     relay.main,
-    settings: ["--listen", "127.0.0.1:8090", "STATIONS={stations}", "TEAM=tess:{token("tess")}"],
+    settings: options
+      + ["--listen", "127.0.0.1:8090", "STATIONS={stations}", "TEAM=tess:{token("tess")}"],
     other_programs: _ => main(),
     scene,
   )
@@ -92,6 +94,32 @@ test "several who forget clocks at once, as stations play and others read, leave
     for at, name in names[..6] {
       expect lines.contains("clock {name} unmeasured ") == (at < 3)
     }
+  })
+}
+
+fn numbered(count: Size) -> List<Text> { List.filled_by(count, i => "s{i.zero_pad(2)}") }
+
+fn start_behind_proxy() -> scenarios.HostProcess {
+  start_command("TOKEN={token("tess")} --relay 127.0.0.1:9000 report", program: "client")
+}
+
+test "a reader whose port changes just as a clock is forgotten prints the later report whole" {
+  names = numbered(42)
+  with_relay(names, ["--interval=10s"], () => {
+    _stations = names.map(name => start_command(command(name, "station"), program: "client"))
+    wait(42s)
+    before = report()
+    expect before.starts_with("verdict none\nclock s00 ") and not before.contains("unmeasured")
+
+    var proxy = Proxy.new()
+    reader = start_behind_proxy()
+    expect proxy.pass_request()
+    expect run_command(command("tess", "forget s00"), program: "client").exit_code == 0
+    proxy.change_port()
+    while proxy.pass_request() {}
+    expect reader.exit_code() == 0
+    expect names.all(name => reader.stdout().count("clock {name} ") == 1)
+    expect reader.stdout() == report() and reader.stdout().contains("clock s00 unmeasured ")
   })
 }
 
