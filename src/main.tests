@@ -404,6 +404,49 @@ test "page 1 is up to date, and a reader's later pages match it whatever others 
   })
 }
 
+type PageNumber = Int where 1 <= it <= 2
+type Mishap = nothing | new_port | forget | end_of_round | restart
+
+test "pages whose headings differ only in their numbers are always of one report" (
+  steps: [(Mishap, Reader, PageNumber)],
+) {
+  // These make two pages. Each step has one more station dial in on each, so the pages of one
+  // report always have the same number present, and those of two seldom do.
+  roster = List.filled_by(20, i => "station-{i.zero_pad(24)}")
+  settings: List<Text> = [
+    "--listen=127.0.0.1:8090",
+    "--interval=10s",
+    "STATIONS={tokens(roster)}",
+    "TEAM={tokens(["tess"])}",
+  ]
+  scenarios.run(main, settings: settings, () => {
+    for client in names + roster { udp_connect_to(client, 8090) }
+    var present_in = Map<Text, Int>()
+    for at, (mishap, reader, number) in steps.first_items(8) {
+      var from = Text(reader.name)
+      match mishap {
+        :nothing => {}
+        :new_port => {
+          from = "port-{at}"
+          udp_connect_to(from, 8090)
+        }
+        :forget => _ = send("di", "forget {token("tess")} {roster[at]}")
+        :end_of_round => wait(10s)
+        :restart => {
+          kill()
+          start([])
+        }
+      }
+
+      dial_in([roster[at], roster[19 - at]])
+      page = send(from, "report {token("tess")} {number}")
+      heading = page.lines()[0].replace(" page={number} ", " ")
+      expect heading.contains(" pages=2")
+      expect present_in.get_or_insert(heading, page.count(" present ")) == page.count(" present ")
+    }
+  })
+}
+
 test "a report's id has 1 to 20 letters or digits, and isn't used again after a restart" {
   with_relay(() => {
     ids = List.filled_by(2, _ => {
