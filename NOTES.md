@@ -6,13 +6,6 @@
   is slower in the even ones. Then cy has a value of 2.83e-3, its first path estimate cancels out,
   and its own path is steady, so it's named. That meets rule 10, which is taken to be about a clock's
   measured value, and it follows the owner's formulas. To stop it, they would have to change.
-- **What of a reader who is partway through a report when a clock is forgotten?** The ticket has the
-  team read without the record from the reply on, and rule 9 lets a reader finish. The rule wins, so
-  that reader's later pages still have the record. Any report that's begun afterward doesn't.
-- **Should a page's heading tell two reports of one round apart?** A `forget` can make a second, and
-  the ticket doesn't change the heading. So a reader can get pages of both without knowing, if the
-  relay has lost its place (its address changed, or 64 others asked), or if it resent page 1 and got
-  only the older reply. Another word in the heading would show that, but old clients would refuse it.
 - **It gives no protocol, and doesn't say who may dial in.** Each station has a token, and so does
   each member of the team. Datagrams are lines of text.
 - **What is a whole unit?** Stamps are in nanoseconds. An offset is half of a difference of stamps,
@@ -50,6 +43,7 @@
 15. No triangle is measured twice in a round.
 16. Once my clock is forgotten, nothing that it measured until then counts for or against any clock.
 17. Forgetting another clock costs mine only the samples and impossible exchanges that the two shared.
+18. Pages of two reports never pass for one.
 
 ## Other rules
 - A plan of triangles lasts eight rounds, and a newcomer waits for the next. If the stations don't

@@ -135,13 +135,15 @@ A datagram is one line of words, of at most 512 bytes. Stamps are whole nanoseco
 | Both | `offset ID OTHER AHEAD DELAY` | |
 | | or `impossible ID`, if T3 is before T2 or the delay is negative | |
 | The team | | `report TOKEN`, and then `report TOKEN PAGE` for any more pages |
-| | `report round=R page=P pages=N` and that page's lines, or `denied` | |
+| | `report round=R page=P pages=N id=ID` and that page's lines, or `denied` | |
 | The team | | `forget TOKEN NAME` |
 | | `forgot NAME`, `unknown` if NAME is no station's, or `denied` | |
 
 AHEAD is how far the other clock is ahead, and DELAY is the time in transit both ways. Both are in picoseconds, and may not fit in 64 bits. For the opener, AHEAD is `((T2 - T1 - probe's hold) - (T4 - T3 - echo's hold)) / 2`. The relay times each hold to the microsecond, from the kernel's receipt until just before it sends.
 
-Asking for page 1 makes a new report if a round has ended or a clock has been forgotten since the last one. Later pages that are asked for from the same address and port are of the same report. The relay remembers that for its latest 64 readers, so start again if a later page has another R. The reports from before and after a `forget` can have the same R, so keep to one address and port, and start again too if a resent request for page 1 gets two different replies. Anything else that's sent gets no reply, and nor do requests beyond 200 pages or 100 denials a second. After 30 wrong tries from an IP address, tokens under 16 bytes from it are checked only once every 2 s, and the rest get no reply.
+Asking for page 1 makes a new report if a round has ended or a clock has been forgotten since the last one. Later pages that are asked for from the same address and port are of the same report. The relay remembers that for its latest 64 readers. A report's ID has 1 to 20 letters or digits. All of its pages have it, and no other report does, even after a restart, so start again if a later page has another. R isn't enough, since the reports from before and after a `forget` can have the same one.
+
+Anything else that's sent gets no reply, and nor do requests beyond 200 pages or 100 denials a second. After 30 wrong tries from an IP address, tokens under 16 bytes from it are checked only once every 2 s, and the rest get no reply.
 
 ## What's proved
 These start from datagrams that have been parsed, and from what the token check, the kernel and the relay's clocks say. They rely on the claims of Stet's own libraries. Two gaps apply throughout:
@@ -187,6 +189,7 @@ These start from datagrams that have been parsed, and from what the token check,
 - The first line has the one-round verdict if that names a clock, and otherwise that of the shortest span that names one.
 - A station's `impossible` counts just the exchanges in those 1,000 rounds that it was an end of, that were found impossible and that haven't been forgotten. A later move takes none away.
 - The pages have each line once and in order. They have at most 1,100 bytes below the heading, unless a single line has more.
+- Every page of a report has its id, which was drawn for that report alone. That ids don't repeat is left to chance, at 63 random bits each, and that the sample client prints only pages with one id is only tested.
 - The page that's chosen is the one that was asked for. A reader's later pages are of the report that it began, whatever others ask, while it keeps its address and port and is one of the latest 64 readers. That it gets them isn't proved: when dozens read a long report at once, the sample client can give up (REVIEWS.md).
 - A report takes one of the team's tokens, and goes only to its sender. A datagram that has no good token, and isn't from a station's address, is answered by `denied` or not at all. That says nothing of how long a reply takes, or of someone who forges a station's address.
 - Only a token that was checked and found wrong is denied.

@@ -3,7 +3,7 @@ import net
 import ./loops
 import ./ranking
 import ./readers { Readers }
-import ./report { Report }
+import ./report { Report, ReportId }
 import ./roster { Roster }
 import ./round { Comparison }
 import ./span { Span }
@@ -146,6 +146,7 @@ fn count_ends(impossible: [List<Link>]) -> [Int; max_stations] {
 // A reader's later pages are of the report that it began, so it can take its time over them. One
 // that isn't known, as when its address has changed, gets the latest. That's kept, however often
 // it's asked for, until a clock is forgotten or page 1 is asked for after a round has ended.
+// `new_id` is for the report that's made then.
 pub fn History.report_page(
   edit self,
   reader: net.Peer,
@@ -153,6 +154,7 @@ pub fn History.report_page(
   roster: Roster,
   spans: [Span],
   now: MonotonicTime,
+  new_id: ReportId,
 ) -> Text {
   spec own = if number == 1 { none } else { (old @readers).report_of(reader) }
   spec is_kept = old @latest is some(made) and (number != 1 or made.round == old @rounds_ended)
@@ -168,6 +170,7 @@ pub fn History.report_page(
       Frozen.of(
         Report.new(
           @rounds_ended,
+          new_id,
           report.lines(
             roster,
             roster.present(now),
@@ -188,7 +191,7 @@ pub fn History.report_page(
     clocks = ranking.rank(@counted)
     at_spans = spans.map(each => each.rank())
     lines = report.lines(roster, roster.present(now), clocks, impossible, links, at_spans)
-    Frozen.of(Report.new(@rounds_ended, lines))
+    Frozen.of(Report.new(@rounds_ended, new_id, lines))
   }
 
   @latest = latest

@@ -8,7 +8,7 @@ fn page(
   roster: Roster = Roster.new(["ann", "bob", "cy"]),
 ) -> Text {
   address = net.fake_sender([10, 0, 0, 1], reader)
-  history.report_page(address, number, roster, [], Clock.monotonic())
+  history.report_page(address, number, roster, [], Clock.monotonic(), ReportId(0))
 }
 
 test "a round counts until a thousand more have ended" {

@@ -353,12 +353,17 @@ test "nobody is paired once silence leaves only two stations" {
   })
 }
 
+fn without_id(page: Str) -> Text {
+  (before, id_and_body) = page.cut_text(" id=")
+  "{before}\n{id_and_body?.cut('\n').1 else panic("no id")}"
+}
+
 test "only the team gets reports, and its tokens don't dial in" {
   with_relay(() => {
     expect send("stranger", "report {each("x", token("ann"))}") == "denied\n"
     expect send("stranger", "hello {token("tess")}") == "denied\n"
     dial_in(["bob"])
-    expect send("stranger", "report {token("tess")}") == """
+    expect without_id(send("stranger", "report {token("tess")}")) == """
       report round=0 page=1 pages=1
       verdict none
       clock ann unmeasured samples=0 absent path=unmeasured impossible=0
@@ -574,7 +579,6 @@ test "a forget changes nothing unless it has a team token and one name, of a clo
       ("tess", " dee", "unknown\n"),
       ("tess", " a/b", "unknown\n"),
       ("tess", " tess", "unknown\n"),
-      ("tess", " di", "forgot di\n"),
       ("ann", " cy", "denied\n"),
       ("tess", "", ""),
       ("tess", " cy bob", ""),
@@ -582,6 +586,10 @@ test "a forget changes nothing unless it has a team token and one name, of a clo
       expect send("stranger", "forget {token(owner)}{rest}") == reply
       expect send("stranger", "report {token("tess")}") == before
     }
+
+    // This makes a new report, which says the same.
+    expect send("stranger", "forget {token("tess")} di") == "forgot di\n"
+    expect without_id(send("stranger", "report {token("tess")}")) == without_id(before)
   })
 }
 

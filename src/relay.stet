@@ -10,6 +10,7 @@ import server/config
 import ./exchange { Hold, Reading, RelayTime, Stamps }
 import ./history { History }
 import ./planner { has_no_repeats }
+import ./report { ReportId }
 import ./request { max_request_size }
 import ./roster { Roster, Route }
 import ./round { ExchangeId, Round }
@@ -326,7 +327,7 @@ fn Relay.tell(self, station: Station, line: Str) {
 
 fn Relay.send_report(edit self, route: Route, token: Str, page: Size) {
   // A report takes one of the team's tokens, and goes only to whoever sent that.
-  claim before History.report_page(_, reader, number, _, spans, _) {
+  claim before History.report_page(_, reader, number, _, spans, _, _) {
     reader == route.sender
       and number == page
       and identical(spans, old @spans)
@@ -337,6 +338,13 @@ fn Relay.send_report(edit self, route: Route, token: Str, page: Size) {
 
   claim before Datagrams.reply_from(_, to, from, _) { to == route.sender and from == route.dialed }
 
+  // Each report that's made has an id that was drawn for it alone.
+  claim before History.report_page(_, _, _, _, _, _, id) {
+    last clock.random_id(limit) returned drawn and limit == Int.max_value() and Int(id) == drawn
+  }
+
+  claim History.report_page.calls.size <= 1
+
   match token_owner(route.sender, token, @team_tokens) {
     :valid(_) => {}
     :invalid => return @deny(route)
@@ -344,7 +352,8 @@ fn Relay.send_report(edit self, route: Route, token: Str, page: Size) {
   }
 
   if @pages.try_take(page_limit, Clock.monotonic()) is not :allowed { return }
-  text = @history.report_page(route.sender, page, @roster, @spans, Clock.monotonic())
+  new_id = ReportId(clock.random_id(Int.max_value()))
+  text = @history.report_page(route.sender, page, @roster, @spans, Clock.monotonic(), new_id)
   @send(route, text.trim_end())
 }
 

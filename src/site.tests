@@ -156,7 +156,7 @@ pub fn Site.report(self) -> List<Text> {
     number += 1
     page = read_page(@team, number)
     lines.append(page.lines()[1..].map(line => Text(line)))
-    if page.lines()[0].ends_with(" pages={number}") { return lines }
+    if page.lines()[0].contains(" pages={number} ") { return lines }
   }
 }
 

@@ -206,15 +206,20 @@ test "forget asks five times, and takes no other message for its reply" {
   })
 }
 
+// A page of a report of two. All reports are of one round, so only their ids tell them apart.
+fn page(id: Str, number: Int, body: Str) -> Text {
+  "report round=1 page={number} pages=2 id={id}\n{body}\n"
+}
+
 test "the pages of two reports are never mixed, and a repeated page is printed once" {
   with_played_relay("tess", "report", reader => {
     ask = "report {token("tess")}"
     expect answer("") == "{ask} 1\n"
-    expect answer("report round=1 page=1 pages=2\nold\n") == "{ask} 2\n"
-    expect answer("report round=2 page=2 pages=2\nsecond\n") == "{ask} 1\n"
-    expect answer("report round=2 page=1 pages=2\nfirst\n") == "{ask} 2\n"
-    expect answer("report round=2 page=1 pages=2\nfirst\n") == ""
-    expect answer("report round=2 page=2 pages=2\nsecond\n") == ""
+    expect answer(page("a", 1, "old")) == "{ask} 2\n"
+    expect answer(page("b", 2, "second")) == "{ask} 1\n"
+    expect answer(page("b", 1, "first")) == "{ask} 2\n"
+    expect answer(page("b", 1, "first")) == ""
+    expect answer(page("b", 2, "second")) == ""
     expect reader.wait_for_exit(1s) == 0 and reader.stdout() == "first\nsecond\n"
   })
 }
@@ -226,12 +231,32 @@ test "nor are they mixed if a clock is forgotten between two sends of the reques
     expect write_bytes("relay", "", 1100ms).bytes() == "{ask} 1\n"
 
     // The first reply comes late. By the second, the relay has moved the reader to the new report.
-    expect answer("report round=1 page=1 pages=2\nold\n") == "{ask} 2\n"
-    expect answer("report round=1 page=1 pages=2\nfirst\n") == "{ask} 1\n"
-    expect answer("report round=1 page=2 pages=2\nsecond\n") == ""
-    expect answer("report round=1 page=1 pages=2\nfirst\n") == "{ask} 2\n"
-    expect answer("report round=1 page=2 pages=2\nsecond\n") == ""
+    expect answer(page("a", 1, "old")) == "{ask} 2\n"
+    if each(true, false) { expect answer(page("b", 1, "first")) == "" }
+    expect answer(page("b", 2, "second")) == "{ask} 1\n"
+    expect answer(page("b", 1, "first")) == "{ask} 2\n"
+    expect answer(page("b", 2, "second")) == ""
     expect reader.wait_for_exit(1s) == 0 and reader.stdout() == "first\nsecond\n"
+  })
+}
+
+type Version = a | b
+type PageNumber = Int where 1 <= it <= 3
+
+test "whatever pages come, in whatever order, the client prints one whole report or nothing" (
+  arrivals: [(Version, PageNumber)],
+) {
+  with_played_relay("tess", "report", reader => {
+    expect answer("") != ""
+    for (version, number) in arrivals.first_items(30)
+        + [(Version.a, 1), (Version.a, 2), (Version.a, 3)] {
+      _ = answer("report round=1 page={number} pages=3 id={version.name}\n{version.name}{number}\n")
+    }
+
+    expect (reader.wait_for_exit(1m) else -1, reader.stdout()[..]) is (
+      0,
+      "a1\na2\na3\n" | "b1\nb2\nb3\n",
+    ) | (1, "")
   })
 }
 
@@ -240,8 +265,8 @@ test "a report that keeps changing is an error after five tries, and not a hang"
     ask = "report {token("tess")}"
     expect answer("") == "{ask} 1\n"
     for attempt in 1..=5 {
-      expect answer("report round={attempt} page=1 pages=2\nfirst\n") == "{ask} 2\n"
-      next = answer("report round={attempt + 1} page=2 pages=2\nsecond\n")
+      expect answer(page("{attempt}", 1, "first")) == "{ask} 2\n"
+      next = answer(page("{attempt + 1}", 2, "second"))
       expect next == if attempt < 5 { "{ask} 1\n" } else { "" }
     }
 

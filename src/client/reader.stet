@@ -5,7 +5,7 @@ import ./inbox { Failure }
 
 const max_attempts = 5
 
-data Page { round: Int, number: Int, pages: Int, body: Text }
+data Page { id: Text, number: Int, pages: Int, body: Text }
 
 // Starts again if the relay has meanwhile restarted, or forgotten which report this reader is on.
 pub fn fetch_report(socket: net.Socket, token: settings.Secret) -> Text {
@@ -18,41 +18,29 @@ pub fn fetch_report(socket: net.Socket, token: settings.Secret) -> Text {
 
 // Returns none unless all of the pages are of the same report.
 fn fetch_pages(socket: net.Socket, token: settings.Secret) -> Text? {
-  first = fetch_page(socket, token, 1, _ => false)
+  first = fetch_page(socket, token, 1)
   var text = copy first.body
   for number in 2..=first.pages {
-    page = fetch_page(socket, token, number, other => other.replaces(first))
-    if page.round != first.round or page.replaces(first) { return none }
+    page = fetch_page(socket, token, number)
+    if page.id != first.id { return none }
     text.add(page.body)
   }
 
   text
 }
 
-// Forgetting a clock makes a second report of the same round. If the request for page 1 was resent
-// meanwhile, its second reply is the only sign that the later pages will be of that one.
-fn Page.replaces(self, first: Page) -> Bool {
-  @number == 1 and @round == first.round and self != first
-}
-
-// Returns the page with this number, or any other that `ends_wait` accepts.
-fn fetch_page(
-  socket: net.Socket,
-  token: settings.Secret,
-  number: Int,
-  ends_wait: fn(Page) -> Bool,
-) -> Page {
+fn fetch_page(socket: net.Socket, token: settings.Secret, number: Int) -> Page {
   inbox.ask(socket, "report {token.expose()} {number}\n", message => {
     page = try parse_page(message)
-    if page.number == number or ends_wait(page) { page } else { none }
+    if page.number == number { page } else { none }
   })
 }
 
 fn parse_page(message: Str) -> Page? {
   (heading, body) = message.cut('\n')
-  ["report", round, number, pages] = heading.words().list()[..] else return none
+  ["report", _, number, pages, id] = heading.words().list()[..] else return none
   Page {
-    round: try number_after("round=", round),
+    id: try id.strip_prefix("id="),
     number: try number_after("page=", number),
     pages: try number_after("pages=", pages),
     body: try body,
