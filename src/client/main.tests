@@ -123,6 +123,24 @@ test "a reader whose port changes just as a clock is forgotten prints the later 
   })
 }
 
+// Runs a reader whose datagrams each take `delay()`, and expects it to print a whole report.
+fn expect_report_from_afar(lines: Int, delay: fn() -> Duration) {
+  proxy = Proxy.new()
+  reader = start_behind_proxy()
+  proxy.run(delay, () => reader.exit_code() is not none)
+  expect reader.stderr() == "" and reader.exit_code() == 0
+  expect reader.stdout().lines().size == lines and reader.stdout() == report()
+}
+
+test "a distant reader prints a report of two pages" {
+  (each_way, interval) = (each(550ms, 1500ms), each("1s", "10ms"))
+  with_relay(
+    numbered(24),
+    ["--interval={interval}"],
+    () => expect_report_from_afar(25, () => each_way),
+  )
+}
+
 test "a token of several words is an error, and not a wait for a reply that can't come" {
   scenarios.run(main, autostart: false, settings: ["TOKEN=correct horse battery staple"], () => {
     client = start_command("--relay 127.0.0.1:9000 {each("station", "report")}")

@@ -28,3 +28,37 @@ pub fn Proxy.pass_request(edit self) -> Bool {
   _ = Udp.reply(@front, client, reply)
   true
 }
+
+data Delayed { due: MonotonicTime, is_request: Bool, bytes: List<u8> }
+
+// Passes everything on until `is_over`, each datagram after its own `delay()`, to within 10 ms.
+pub fn Proxy.run(self, delay: fn() -> Duration, is_over: fn() -> Bool) {
+  var in_transit = List<Delayed>(), client: net.Peer? = none
+  while not is_over() {
+    now = Clock.monotonic()
+    while receive_now(@front) is some((bytes, sender)) {
+      client = sender
+      in_transit.push(Delayed { due: now + delay(), is_request: true, bytes })
+    }
+
+    while receive_now(@back) is some((bytes, _)) {
+      in_transit.push(Delayed { due: now + delay(), is_request: false, bytes })
+    }
+
+    for each in in_transit.filter(each => each.due <= now) {
+      if each.is_request {
+        _ = Udp.write(@back, each.bytes)
+      } else {
+        _ = Udp.reply(@front, client else panic("a reply follows a request"), each.bytes)
+      }
+    }
+
+    in_transit.retain(each => each.due > now)
+    _ = tasks.sleep(10ms)
+  }
+}
+
+fn receive_now(socket: net.Socket) -> (List<u8>, net.Peer)? {
+  var bytes = List<u8>()
+  if Udp.receive_now(socket, edit bytes, 1200) is :ok(_, sender) { (bytes, sender) } else { none }
+}
