@@ -3,6 +3,7 @@ import server/scenarios {
   becomes_true, checkpoint, kill, run_command, start, start_command, udp_listen_at, wait,
   write_bytes,
 }
+import random
 import ../main as relay
 import ../request
 import ./proxy { Proxy }
@@ -139,6 +140,19 @@ test "a distant reader prints a report of two pages" {
     ["--interval={interval}"],
     () => expect_report_from_afar(25, () => each_way),
   )
+}
+
+test "so does any whose round trips take up to 3 s, though its datagrams overtake each other" (
+  seed: Int,
+) {
+  var rng = random.new(seed)
+  most = 1500 - rng.below(1100)
+  least = rng.below(most + 1)
+  interval = ["10ms", "300ms", "1s", "2s"][rng.below(4)]
+  count = 15 + rng.below(50)
+  with_relay(numbered(count), ["--interval={interval}"], () => {
+    expect_report_from_afar(1 + count, () => 1ms * (least + rng.below(most - least + 1)))
+  })
 }
 
 test "a token of several words is an error, and not a wait for a reply that can't come" {
