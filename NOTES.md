@@ -29,7 +29,7 @@
 6. A link is reported only if offsets failed to add up around a loop that it's part of.
 7. One address is never two stations, so one clock can't be two corners of a triangle.
 8. Only the team gets reports, or has a clock forgotten. A stranger is told nothing but `denied`.
-9. I can finish reading a report while up to 63 others read theirs.
+9. I can finish reading a report, over a slow network too, while up to 63 others read theirs.
 10. My clock is never named unless it's over three times as unsteady as its own path, whatever its
     partners' paths do.
 11. While its stations are present, a failing loop is tried again in its turn, and that costs no
@@ -63,7 +63,8 @@
 - A station that moves keeps its samples, so if it has another clock there, that counts as a jump.
 - The relay doesn't refuse a token that has a space or is too long to send, but the client does.
 - Only wrong tokens limit `forget`. It doesn't count toward the 200 pages a second.
-- The sample client gives up on a report that changes five times while it's being read.
+- The sample client gives up on a report that changes five times while it's being read. It waits
+  3.5 s before it asks for page 1 again, and 1 s for any other.
 - The three exchanges of a triangle aren't at quite the same time, so each link's change of rate is
   taken at its own times, and a station's own delay is worked out from those changes.
 - A negative estimate blocks a verdict just as a positive one of the same size would.

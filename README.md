@@ -141,7 +141,7 @@ A datagram is one line of words, of at most 512 bytes. Stamps are whole nanoseco
 
 AHEAD is how far the other clock is ahead, and DELAY is the time in transit both ways. Both are in picoseconds, and may not fit in 64 bits. For the opener, AHEAD is `((T2 - T1 - probe's hold) - (T4 - T3 - echo's hold)) / 2`. The relay times each hold to the microsecond, from the kernel's receipt until just before it sends.
 
-Asking for page 1 makes a new report if a round has ended or a clock has been forgotten since the last one. Later pages that are asked for from the same address and port are of the same report. The relay remembers that for its latest 64 readers. A report's ID has 1 to 20 letters or digits. All of its pages have it, and no other report does, even after a restart, so start again if a later page has another. R isn't enough, since the reports from before and after a `forget` can have the same one.
+Asking for page 1 makes a new report if a round has ended or a clock has been forgotten since the last one. Later pages that are asked for from the same address and port are of the same report. The relay remembers that for its latest 64 readers. A report's ID has 1 to 20 letters or digits. All of its pages have it, and no other report does, even after a restart, so start again if a later page has another. R isn't enough, since the reports from before and after a `forget` can have the same one. Resending the request for page 1 can also move you to a newer report, so first wait for longer than a round trip. The sample client allows for one of 3 s.
 
 Anything else that's sent gets no reply, and nor do requests beyond 200 pages or 100 denials a second. After 30 wrong tries from an IP address, tokens under 16 bytes from it are checked only once every 2 s, and the rest get no reply.
 

@@ -1,8 +1,6 @@
 import net
 import tasks
 
-const max_sends = 5
-
 pub type Failure = denied | no_answer | report_kept_changing | socket_failed | unknown_station
 
 pub Failure is Shown {
@@ -32,11 +30,19 @@ pub fn receive(socket: net.Socket, end: MonotonicTime) -> Text? fails Failure {
   none
 }
 
-// Sends a request each second, until a message comes that `as_reply` accepts.
-pub fn ask<T: Owned>(socket: net.Socket, request: Str, as_reply: fn(Str) -> T?) -> T fails Failure {
-  for _ in 0..max_sends {
+// How many times a request is sent, and how long each one waits for the reply.
+pub data Patience { sends: Int = 5, wait: Duration = 1s }
+
+// Sends a request until a message comes that `as_reply` accepts.
+pub fn ask<T: Owned>(
+  socket: net.Socket,
+  request: Str,
+  patience: Patience = Patience {},
+  as_reply: fn(Str) -> T?,
+) -> T fails Failure {
+  for _ in 0..patience.sends {
     _ = Udp.write(socket, request)
-    end = Clock.monotonic() + 1s
+    end = Clock.monotonic() + patience.wait
     while receive(socket, end) is some(message) {
       if as_reply(message) is some(reply) { return reply }
     }

@@ -260,7 +260,7 @@ test "nor are they mixed if a clock is forgotten between two sends of the reques
   with_played_relay("tess", "report", reader => {
     ask = "report {token("tess")}"
     expect answer("") == "{ask} 1\n"
-    expect write_bytes("relay", "", 1100ms).bytes() == "{ask} 1\n"
+    expect write_bytes("relay", "", 3600ms).bytes() == "{ask} 1\n"
 
     // The first reply comes late. By the second, the relay has moved the reader to the new report.
     expect answer(page("a", 1, "old")) == "{ask} 2\n"

@@ -1,9 +1,13 @@
 // Fetches a report a page at a time.
 import net
 import settings
-import ./inbox { Failure }
+import ./inbox { Failure, Patience }
 
 const max_attempts = 5
+
+// Each request for page 1 can move the reader to a newer report. So it isn't sent again while the
+// reply to the last could still come, and a round trip can take 3 s.
+const for_first_page = Patience { wait: 3.5s }
 
 data Page { id: Text, number: Int, pages: Int, body: Text }
 
@@ -30,7 +34,8 @@ fn fetch_pages(socket: net.Socket, token: settings.Secret) -> Text? {
 }
 
 fn fetch_page(socket: net.Socket, token: settings.Secret, number: Int) -> Page {
-  inbox.ask(socket, "report {token.expose()} {number}\n", message => {
+  patience = if number == 1 { for_first_page } else { Patience {} }
+  inbox.ask(socket, "report {token.expose()} {number}\n", patience, message => {
     page = try parse_page(message)
     if page.number == number { page } else { none }
   })
