@@ -155,6 +155,34 @@ test "so does any whose round trips take up to 3 s, though its datagrams overtak
   })
 }
 
+// With these, a report has 325 lines in 27 pages.
+fn with_long_report(scene: fn()) {
+  with_relay(
+    List.filled_by(64, i => "station-{i.zero_pad(24)}"),
+    ["--spans=10,100,1000,10000"],
+    scene,
+  )
+}
+
+test "64 readers who start together all print a long report" {
+  with_long_report(() => {
+    readers = List.filled_by(64, _ => start_command(command("tess", "report"), program: "client"))
+    expect readers.count(reader => reader.wait_for_exit(1m) == 0) == 64
+    expect readers.all(reader => reader.stdout().lines().size == 325)
+  })
+}
+
+test "a reader gives up within 20 s if there's no relay, or it stops partway" {
+  with_played_relay("tess", "report", reader => {
+    if each(false, true) {
+      expect answer("") != "" and answer(page("a", 1, "first")) != ""
+    }
+
+    expect reader.wait_for_exit(19.5s) == 1 and reader.stdout() == ""
+    expect reader.stderr().contains("the relay didn't answer")
+  })
+}
+
 test "a token of several words is an error, and not a wait for a reply that can't come" {
   scenarios.run(main, autostart: false, settings: ["TOKEN=correct horse battery staple"], () => {
     client = start_command("--relay 127.0.0.1:9000 {each("station", "report")}")
