@@ -4,9 +4,10 @@ import server/scenarios {
   write_bytes,
 }
 import random
+import tasks
 import ../main as relay
 import ../request
-import ./proxy { Proxy }
+import ./proxy { Proxy, dial_relay }
 
 with scenarios
 
@@ -169,6 +170,38 @@ test "64 readers who start together all print a long report" {
     readers = List.filled_by(64, _ => start_command(command("tess", "report"), program: "client"))
     expect readers.count(reader => reader.wait_for_exit(1m) == 0) == 64
     expect readers.all(reader => reader.stdout().lines().size == 325)
+  })
+}
+
+// Reads the long report over and over, as fast as the relay allows, until it's canceled.
+fn keep_reading(resends_after: Duration) {
+  socket = dial_relay()
+  var number = 1
+  while not tasks.is_canceled() {
+    _ = Udp.write(socket, "report {token("tess")} {number}")
+    if inbox.receive(socket, Clock.monotonic() + resends_after) is not none {
+      number = number % 27 + 1
+    }
+  }
+}
+
+test "a reader finishes, near or far, however many of 63 others take all the pages that they can" {
+  set_time_limit(120s)
+  (others, resends_after) = each((1, 1ms), (8, 7ms), (63, 53ms), (63, 1s))
+  each_way = each(0ms, 1500ms)
+  with_long_report(() => {
+    tasks.cancel_when(
+      () => {
+        wait(2s)
+        expect_report_from_afar(325, () => each_way)
+      },
+      () => {
+        _ = tasks.map_index(others, at => {
+          _ = tasks.sleep(resends_after * at / others)
+          keep_reading(resends_after)
+        })
+      },
+    )
   })
 }
 

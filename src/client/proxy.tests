@@ -9,7 +9,7 @@ pub fn Proxy.new() -> Proxy {
   Proxy { front, back: dial_relay() }
 }
 
-fn dial_relay() -> net.Socket {
+pub fn dial_relay() -> net.Socket {
   :ok(socket) = Udp.connect("127.0.0.1", 8090) else panic("the relay is listening")
   socket
 }
