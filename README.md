@@ -145,6 +145,8 @@ Asking for page 1 makes a new report if a round has ended or a clock has been fo
 
 Anything else that's sent gets no reply, and nor do requests beyond 200 pages or 100 denials a second. After 30 wrong tries from an IP address, tokens under 16 bytes from it are checked only once every 2 s, and the rest get no reply.
 
+A reader who is refused a page joins a line of up to 64, and keeps its place for 10 s. Within a third of a second there's a page for it that nobody else can take, so it only has to ask again. The sample client gives up on a page after 15 s without an answer, or 17.5 s for page 1.
+
 ## What's proved
 These start from datagrams that have been parsed, and from what the token check, the kernel and the relay's clocks say. They rely on the claims of Stet's own libraries. Two gaps apply throughout:
 - **Requests.** What's proved is what a `hello`, `report` or `forget` may do, given its token and name. That a good one is acted on, with the words that it came with, is only tested.
@@ -190,7 +192,8 @@ These start from datagrams that have been parsed, and from what the token check,
 - A station's `impossible` counts just the exchanges in those 1,000 rounds that it was an end of, that were found impossible and that haven't been forgotten. A later move takes none away.
 - The pages have each line once and in order. They have at most 1,100 bytes below the heading, unless a single line has more.
 - Every page of a report has its id, which was drawn for that report alone. That ids don't repeat is left to chance, at 63 random bits each, and that the sample client prints only pages with one id is only tested.
-- The page that's chosen is the one that was asked for. A reader's later pages are of the report that it began, whatever others ask, while it keeps its address and port and is one of the latest 64 readers. That it gets them isn't proved: when dozens read a long report at once, the sample client can give up (REVIEWS.md).
+- The page that's chosen is the one that was asked for. A reader's later pages are of the report that it began, whatever others ask, while it keeps its address and port and is one of the latest 64 readers.
+- Each page counts toward the limit. A reader is allowed one just when that leaves one for each who is ahead of it in the line, where nobody is overtaken. That it's then served within a third of a second, and that the sample client finishes, is only tested.
 - A report takes one of the team's tokens, and goes only to its sender. A datagram that has no good token, and isn't from a station's address, is answered by `denied` or not at all. That says nothing of how long a reply takes, or of someone who forges a station's address.
 - Only a token that was checked and found wrong is denied.
 
@@ -206,7 +209,7 @@ These start from datagrams that have been parsed, and from what the token check,
 ## What's only tested
 Besides the jobs named above: reading the settings, checking a token, keeping tokens out of the log, sending the replies to `forget`, rate limits, parsing, passing probes and echoes on, the `impossible` reply, sending a page once it's been chosen, numbering the rounds, the pace of the rounds and of their batches, recording every round in the history and the spans, rotating partners, how well the verdict tells a wandering clock from chance or from a busy path, that a whole page fits in a datagram, answering from the address that was dialed, and the client.
 
-The scripts in test/ run the built relay on a bad network, with 64 stations, a full history and two readers, with 64 stations and four spans, whose clocks are then forgotten, and frozen while it holds a datagram. The last checks the real holds to a millisecond.
+The scripts in test/ run the built relay on a bad network, with 64 stations, a full history and two readers, with 64 stations and four spans, whose clocks are then forgotten, with 64 readers at once, and frozen while it holds a datagram. The last checks the real holds to a millisecond.
 
 ## The code
 | In src/ | What it does |
@@ -215,6 +218,7 @@ The scripts in test/ run the built relay on a bad network, with 64 stations, a f
 | station, triangle, planner, schedule | Choosing the pairs |
 | span | Each longer averaging time's plans and readings |
 | exchange, round | From stamps to offsets, and from offsets to closed triangles |
-| history, unsteadiness, ranking, loops, report, readers | From closed triangles to the report, and who is reading which |
+| history, unsteadiness, ranking, loops, report | From closed triangles to the report |
+| readers, turns | Who is reading which report, and whose turn it is for a page |
 | loops_spec, proofs/ | The terms of the claims about links, and their proof |
 | client/ | The sample station, the report's reader, and `forget` |

@@ -17,10 +17,10 @@ import ./round { ExchangeId, Round }
 import ./schedule { Schedule }
 import ./span { Span }
 import ./station { Station }
+import ./turns { Turns }
 
 // Sending costs more than receiving, so answering all of a flood would starve the exchanges.
 const denial_limit = BucketLimit { n: 100, per: 1s, burst: 100 }
-const page_limit = BucketLimit { n: 200, per: 1s, burst: 200 }
 
 // The socket's queue may not hold a probe from every exchange of four spans at once. A batch has
 // room for the largest plan, of 23 triangles, so a round's own exchanges never wait.
@@ -38,7 +38,7 @@ pub type Relay {
   spans: List<Span>,  // the shortest first
   interval: Interval,
   denials: Bucket,
-  pages: Bucket,
+  pages: Turns,
   schedule: Schedule = Schedule.new(),
   round: Round = Round.empty(),
 }
@@ -53,7 +53,7 @@ pub fn Relay.new(
   interval: Interval,
 ) -> Relay {
   denials = Bucket.full(denial_limit, Clock.monotonic())
-  pages = Bucket.full(page_limit, Clock.monotonic())
+  pages = Turns.new(Clock.monotonic())
   Relay { socket, station_tokens, team_tokens, roster, history, spans, interval, denials, pages }
 }
 
@@ -338,6 +338,11 @@ fn Relay.send_report(edit self, route: Route, token: Str, page: Size) {
 
   claim before Datagrams.reply_from(_, to, from, _) { to == route.sender and from == route.dialed }
 
+  // Each page takes its reader's turn.
+  claim before History.report_page(_, reader, _, _, _, _, _) {
+    last Turns.try_take(_, asker, _) returned true and asker == reader
+  }
+
   // Each report that's made has an id that was drawn for it alone.
   claim before History.report_page(_, _, _, _, _, _, id) {
     last clock.random_id(limit) returned drawn and limit == Int.max_value() and Int(id) == drawn
@@ -351,7 +356,7 @@ fn Relay.send_report(edit self, route: Route, token: Str, page: Size) {
     :try_later => return
   }
 
-  if @pages.try_take(page_limit, Clock.monotonic()) is not :allowed { return }
+  if not @pages.try_take(route.sender, Clock.monotonic()) { return }
   new_id = ReportId(clock.random_id(Int.max_value()))
   text = @history.report_page(route.sender, page, @roster, @spans, Clock.monotonic(), new_id)
   @send(route, text.trim_end())

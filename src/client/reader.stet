@@ -9,6 +9,9 @@ const max_attempts = 5
 // reply to the last could still come, and a round trip can take 3 s.
 const for_first_page = Patience { wait: 3.5s }
 
+// A busy relay can refuse a request or two, on top of that round trip and of any that are lost.
+const for_later_page = Patience { sends: 15 }
+
 data Page { id: Text, number: Int, pages: Int, body: Text }
 
 // Starts again if the relay has meanwhile restarted, or forgotten which report this reader is on.
@@ -34,7 +37,7 @@ fn fetch_pages(socket: net.Socket, token: settings.Secret) -> Text? {
 }
 
 fn fetch_page(socket: net.Socket, token: settings.Secret, number: Int) -> Page {
-  patience = if number == 1 { for_first_page } else { Patience {} }
+  patience = if number == 1 { for_first_page } else { for_later_page }
   inbox.ask(socket, "report {token.expose()} {number}\n", patience, message => {
     page = try parse_page(message)
     if page.number == number { page } else { none }
