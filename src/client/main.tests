@@ -173,14 +173,15 @@ test "64 readers who start together all print a long report" {
   })
 }
 
-// Reads the long report over and over, as fast as the relay allows, until it's canceled.
-fn keep_reading(resends_after: Duration) {
-  socket = dial_relay()
-  var number = 1
+// Reads the long report over and over, as fast as the relay allows, until it's canceled. If
+// `changes_port`, each reading is from a new one, as when the sample client is run again.
+fn keep_reading(resends_after: Duration, changes_port: Bool) {
+  var socket = dial_relay(), number = 1
   while not tasks.is_canceled() {
     _ = Udp.write(socket, "report {token("tess")} {number}")
     if inbox.receive(socket, Clock.monotonic() + resends_after) is not none {
       number = number % 27 + 1
+      if number == 1 and changes_port { socket = dial_relay() }
     }
   }
 }
@@ -189,6 +190,7 @@ test "a reader finishes, near or far, however many of 63 others take all the pag
   set_time_limit(120s)
   (others, resends_after) = each((1, 1ms), (8, 7ms), (63, 53ms), (63, 1s))
   each_way = each(0ms, 1500ms)
+  changes_port = each(false, true)
   with_long_report(() => {
     tasks.cancel_when(
       () => {
@@ -198,7 +200,7 @@ test "a reader finishes, near or far, however many of 63 others take all the pag
       () => {
         _ = tasks.map_index(others, at => {
           _ = tasks.sleep(resends_after * at / others)
-          keep_reading(resends_after)
+          keep_reading(resends_after, changes_port)
         })
       },
     )
