@@ -67,6 +67,8 @@
   3.5 s before it asks for page 1 again, and 1 s for any other.
 - The three exchanges of a triangle aren't at quite the same time, so each link's change of rate is
   taken at its own times, and a station's own delay is worked out from those changes.
+- In rule 9, each address and port is a reader, and one that stops before its last page still counts.
+  So a dashboard that reads only page 1, from a new port each time, can make a slow reader start again.
 - A negative estimate blocks a verdict just as a positive one of the same size would.
 - If the relay's own date is changed while a datagram is queued, that one hold is mistimed. Its
   exchange may then be lost, be `impossible`, or give an offset that's out by half the error.

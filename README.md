@@ -141,7 +141,7 @@ A datagram is one line of words, of at most 512 bytes. Stamps are whole nanoseco
 
 AHEAD is how far the other clock is ahead, and DELAY is the time in transit both ways. Both are in picoseconds, and may not fit in 64 bits. For the opener, AHEAD is `((T2 - T1 - probe's hold) - (T4 - T3 - echo's hold)) / 2`. The relay times each hold to the microsecond, from the kernel's receipt until just before it sends.
 
-Asking for page 1 makes a new report if a round has ended or a clock has been forgotten since the last one. Later pages that are asked for from the same address and port are of the same report. The relay remembers that for its latest 64 readers. A report's ID has 1 to 20 letters or digits. All of its pages have it, and no other report does, even after a restart, so start again if a later page has another. R isn't enough, since the reports from before and after a `forget` can have the same one. Resending the request for page 1 can also move you to a newer report, so first wait for longer than a round trip. The sample client allows for one of 3 s.
+Asking for page 1 makes a new report if a round has ended or a clock has been forgotten since the last one. Later pages that are asked for from the same address and port are of the same report. The relay remembers that for its latest 64 readers, and for the latest 64 that haven't been sent their last page. A report's ID has 1 to 20 letters or digits. All of its pages have it, and no other report does, even after a restart, so start again if a later page has another. R isn't enough, since the reports from before and after a `forget` can have the same one. Resending the request for page 1 can also move you to a newer report, so first wait for longer than a round trip. The sample client allows for one of 3 s.
 
 Anything else that's sent gets no reply, and nor do requests beyond 200 pages or 100 denials a second. After 30 wrong tries from an IP address, tokens under 16 bytes from it are checked only once every 2 s, and the rest get no reply.
 
@@ -192,7 +192,7 @@ These start from datagrams that have been parsed, and from what the token check,
 - A station's `impossible` counts just the exchanges in those 1,000 rounds that it was an end of, that were found impossible and that haven't been forgotten. A later move takes none away.
 - The pages have each line once and in order. They have at most 1,100 bytes below the heading, unless a single line has more.
 - Every page of a report has its id, which was drawn for that report alone. That ids don't repeat is left to chance, at 63 random bits each, and that the sample client prints only pages with one id is only tested.
-- The page that's chosen is the one that was asked for. A reader's later pages are of the report that it began, whatever others ask, while it keeps its address and port and is one of the latest 64 readers.
+- The page that's chosen is the one that was asked for. A reader's later pages are of the report that it began, whatever others ask, while it keeps its address and port and is one of the latest 64 readers, or of the latest 64 that haven't been sent their last page.
 - Each page counts toward the limit. A reader is allowed one just when that leaves one for each who is ahead of it in the line, where nobody is overtaken. That it's then served within a third of a second, and that the sample client finishes, is only tested.
 - A report takes one of the team's tokens, and goes only to its sender. A datagram that has no good token, and isn't from a station's address, is answered by `denied` or not at all. That says nothing of how long a reply takes, or of someone who forges a station's address.
 - Only a token that was checked and found wrong is denied.

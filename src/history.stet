@@ -161,7 +161,7 @@ pub fn History.report_page(
   claim self == History { ..old self, latest: @latest, readers: @readers }
   claim (own else @latest) is some(made)
     and result == made.page(number)
-    and @readers.has_noted(old @readers, reader, made)
+    and @readers.has_noted(old @readers, reader, made, number)
 
   claim @latest
     == if is_kept {
@@ -196,6 +196,6 @@ pub fn History.report_page(
 
   @latest = latest
   chosen = if number == 1 { latest } else { @readers.report_of(reader) else latest }
-  @readers.note(reader, chosen)
+  @readers.note(reader, chosen, number)
   chosen.page(number)
 }

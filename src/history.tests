@@ -68,6 +68,22 @@ test "a reader keeps its report until 64 others have asked since it last did" {
   }
 }
 
+test "one who is partway through also keeps it until 64 of those others are partway through too" {
+  // With these names, the report takes three pages.
+  roster = Roster.new(List.filled_by(24, i => "station-{i.zero_pad(24)}"))
+  var history = History.new(0)
+  _ = page(edit history, 1, 0, roster)
+  history.add_round([], [])
+  for other in 1..=200 {
+    for number in 1..=3 { _ = page(edit history, number, u16(other), roster) }
+  }
+
+  others = each(63, 64)
+  for other in 1..=others { _ = page(edit history, 1, u16(200 + other), roster) }
+  expect page(edit history, 2, 0, roster)
+    .starts_with("report round={if others < 64 { 0 } else { 1 }} ")
+}
+
 test "after a clock is forgotten, a reader finishes its report, and all others get a new one" {
   // With these names, the report takes three pages.
   roster = Roster.new(List.filled_by(24, i => "station-{i.zero_pad(24)}"))

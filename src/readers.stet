@@ -8,32 +8,50 @@ const max_readers = 64
 
 type Reader { address: net.Peer, report: Frozen<Report> }
 
-// The reader who asked last is at the end.
-pub type Readers { recent: List<Reader> = [] }
-  claim @recent.size <= 64
+// In each list, the reader who asked last is at the end. `recent` has even those who were sent
+// their last page, since that can be lost. `unfinished` doesn't, so they can't crowd out a slow
+// reader.
+pub type Readers { recent: List<Reader> = [], unfinished: List<Reader> = [] }
+  claim @recent.size <= 64 and @unfinished.size <= 64
 
 pub fn Readers.new() -> Readers { Readers {} }
 
 pub fn Readers.report_of(self, address: net.Peer) -> Frozen<Report>? {
   @recent.last_where(reader => reader.address == address)?.report
+    else @unfinished.last_where(reader => reader.address == address)?.report
 }
 
-pub fn Readers.note(edit self, address: net.Peer, take report: Frozen<Report>) {
-  claim @has_noted(old self, address, old report)
-  claim @report_of(address) == old report
+// Notes that the reader was sent this page of the report.
+pub fn Readers.note(edit self, address: net.Peer, report: Frozen<Report>, page: Size) {
+  claim @has_noted(old self, address, report, page)
+  claim @report_of(address) == report
 
   @recent.retain(reader => reader.address != address)
-  if @recent.size == max_readers { _ = @recent.remove(0) }
-  @recent.push(Reader { address, report })
+  @unfinished.retain(reader => reader.address != address)
+  add_latest(edit @recent, Reader { address, report })
+  if page < report.pages.size { add_latest(edit @unfinished, Reader { address, report }) }
 }
 
-// Nobody's report is changed by anyone else, and only whoever asked longest ago can be forgotten.
+fn add_latest(edit readers: List<Reader>, take reader: Reader) {
+  if readers.size == max_readers { _ = readers.remove(0) }
+  readers.push(reader)
+}
+
+// Nobody's report is changed by anyone else, and only whoever asked longest ago can leave a list.
 pub spec fn Readers.has_noted(
   self,
   before: Readers,
   address: net.Peer,
   report: Frozen<Report>,
+  page: Size,
 ) -> Bool {
   others = before.recent.filter(reader => reader.address != address)
+  still_reading = before.unfinished.filter(reader => reader.address != address)
   @recent == others.last_items(63) + [Reader { address, report }]
+    and @unfinished
+      == if page < report.pages.size {
+        still_reading.last_items(63) + [Reader { address, report }]
+      } else {
+        still_reading
+      }
 }

@@ -13,7 +13,7 @@ const max_page_size = 1100
 // An id is random, so it tells apart two reports of one round, or of two runs.
 pub type ReportId = distinct Int
 
-pub type Report { pub readonly round: Int, id: ReportId, pages: List<Text> }
+pub type Report { pub readonly round: Int, id: ReportId, pub readonly pages: List<Text> }
 
 pub fn Report.new(round: Int, id: ReportId, lines: [Text]) -> Report {
   // The pages have each line once and in order, and none is too long unless a line is.
