@@ -56,7 +56,7 @@ class Client:
                 return rest
 
 
-def as_team(*command):
+def as_team(*command, timeout=20):
     """Runs the sample client, and returns its lines, each as a list of words."""
     text = subprocess.run(
         [f"{os.environ['BIN']}/client", "--relay", f"127.0.0.1:{PORT}", *command],
@@ -64,7 +64,7 @@ def as_team(*command):
         stdout=subprocess.PIPE,
         check=True,
         text=True,
-        timeout=20,
+        timeout=timeout,
     ).stdout
     return [line.split() for line in text.splitlines()]
 
