@@ -17,6 +17,13 @@ pub type Readers { recent: List<Reader> = [], unfinished: List<Reader> = [] }
 pub fn Readers.new() -> Readers { Readers {} }
 
 pub fn Readers.report_of(self, address: net.Peer) -> Frozen<Report>? {
+  // A reader who is in either list gets a report of its own.
+  spec known = @recent + @unfinished
+  claim match result {
+    some(report) => known.has(Reader { address, report })
+    none => not known.any(reader => reader.address == address)
+  }
+
   @recent.last_where(reader => reader.address == address)?.report
     else @unfinished.last_where(reader => reader.address == address)?.report
 }
