@@ -1,5 +1,4 @@
 // What the team is told about clocks and networks whose true behavior is known.
-import arrays
 import math { tau }
 import random
 import server/scenarios
@@ -173,11 +172,11 @@ test "whatever the three paths do, a named clock is over three times as unsteady
   swings = [each(-4ms, 0ms, 4ms), each(-4ms, 0ms, 4ms), each(-4ms, 0ms, 4ms)]
   is_one_way = each(false, true)
   even = Conditions { to_relay: 4ms, from_relay: 4ms }
-  var odd = arrays.map(swings, swing => if is_one_way {
-    Conditions { ..even, to_relay: 4ms + swing }
-  } else {
-    Conditions { to_relay: 4ms + swing / 2, from_relay: 4ms + swing / 2 }
-  })
+  var odd = [even; 3]
+  for at, swing in swings {
+    odd[at].to_relay += if is_one_way { swing } else { swing / 2 }
+    if not is_one_way { odd[at].from_relay += swing / 2 }
+  }
 
   odd[each(0..3)].ahead = each(0ms, 5ms)
   lines = report_when_all_alternate(odd, [even; 3])
