@@ -76,7 +76,7 @@ Use random tokens of 16 to 500 bytes, with no spaces. One token may be in both S
 Apart from its spans, it covers the last 1,000 rounds, and a restart empties it. It's made at most once a round, and again if a clock is forgotten, so `present` may be up to a round old.
 
 - `verdict wandering NAME` names a clock that's over three times as unsteady as any other and as its own path, with an estimate over four standard errors above zero. That usually takes about 50 samples. Otherwise the first line is `verdict wandering NAME span=N`, from the shortest span that names a clock, or else `verdict none`. A jump counts like any other sample, since it's a real fault in a clock, so one large jump can withhold every verdict for 1,000 rounds, unless that clock is forgotten.
-- `clock NAME VALUE samples=N present path=VALUE impossible=N` (or `absent`) lines have the least steady first. The value is the clock's own Allan deviation over one interval, by the three-cornered hat in its covariance form. It's `unresolved` if the estimate is negative, which is common for a good clock beside a much worse one. It's `unmeasured` until the clock has a sample, which is a triangle that closed in three rounds in a row.
+- `clock NAME VALUE samples=N present path=VALUE impossible=N` (or `absent`) lines have the least steady first. The value is the clock's own Allan deviation over one interval, by the three-cornered hat in its covariance form, so a clock that's wrong or steadily fast isn't unsteady. It's `unresolved` if the estimate is negative, which is common for a good clock beside a much worse one. It's `unmeasured` until the clock has a sample, which is a triangle that closed in three rounds in a row.
   - `path` is how unsteady the station's path to the relay is. It's written as the clock's value is, and is whichever of two estimates from the same samples is larger in size, or the second on a tie. An `unresolved` path blocks a verdict just as a positive one of the same size would, and one that's long but steady blocks nothing.
     - The first is worked out as the clock's own is, with half of each exchange's DELAY in place of its offset. A change that slows both of the clock's links counts as positive.
     - The second is half the mean square of the change of rate in the station's own delay. In a triangle, that's the half DELAYs of its two links, less that of the third, all halved.
