@@ -165,6 +165,22 @@ test "a clock has to beat its own path, though a partner's is slow in the other 
     == ["verdict {verdict}", "clock cy {value} samples=58 present path=2.82e-3 impossible=0"]
 }
 
+test "its partners' paths can raise a wandering clock's path, and so withhold the verdict" {
+  slow = Conditions { to_relay: 3ms, from_relay: 3ms }
+  expect report_when_all_alternate([slow, slow, Conditions { ahead: 5ms }], [calm; 3]) == [
+    "verdict none",
+    "clock cy 7.07e-3 samples=58 present path=4.24e-3 impossible=0",
+    "clock ann 0 samples=58 present path=6.00e-3 impossible=0",
+    "clock bob 0 samples=58 present path=6.00e-3 impossible=0",
+  ]
+}
+
+test "a steady clock is named if its two partners wander alike, as the README warns" {
+  ahead = Conditions { ahead: 5ms }
+  expect report_when_all_alternate([ahead, ahead, calm], [calm; 3])[..2]
+    == ["verdict wandering cy", "clock cy 7.07e-3 samples=58 present path=0 impossible=0"]
+}
+
 test "whatever the three paths do, a named clock is over three times as unsteady as its own" {
   set_time_limit(120s)
 

@@ -667,3 +667,69 @@ test "a shutdown is prompt" {
     expect since.exit_codes() == [0] and checkpoint().at - since.at < 1000
   })
 }
+
+// Runs the relay with these stations and options. tess is the team, unless `team` says otherwise.
+fn with_settings(stations: Str, options: [Text], team: Str = tokens(["tess"]), scene: fn()) {
+  scenarios.run(
+    main,
+    settings: options + ["--listen", "127.0.0.1:8090", "STATIONS={stations}", "TEAM={team}"],
+    () => {
+      for client in names + ["stranger"] { udp_connect_to(client, 8090) }
+      scene()
+    },
+  )
+}
+
+test "the relay starts with the shortest or the longest interval, or with no tolerance" {
+  (option, value) = each(("--interval", "10ms"), ("--interval", "24h"), ("--tolerance", "0s"))
+  with_settings(tokens(names[..3]), [option, value], () => dial_in(["ann"]))
+}
+
+test "an interval that's out of range, or a tolerance in nanoseconds, stops the relay from starting" {
+  (option, problem) = each(
+    ("--interval 9ms", "must be from 10ms to 24h"),
+    ("--interval 24h1ms", "must be from 10ms to 24h"),
+    ("--tolerance 50ns", "--tolerance"),
+  )
+
+  scenarios.run(main, autostart: false, () => {
+    environment = "STATIONS={tokens(names[..3])} TEAM={tokens(["tess"])}"
+    result = run_command("{environment} --listen 127.0.0.1:8090 {option}")
+    expect result.exit_code == 2 and result.stderr.contains(problem)
+  })
+}
+
+test "a span that's written with a leading zero is reported without it" {
+  with_settings(tokens(names[..3]), ["--interval", "1h", "--spans", "010"], () => {
+    (_, body) = send("stranger", "report {token("tess")}").cut('\n')
+    expect body?.lines().get(4) == "span 10 verdict none"
+  })
+}
+
+test "page 0 has just the heading, and a request for a negative page gets no reply" {
+  with_settings(tokens(names[..3]), ["--interval", "1h", "--spans", "010"], () => {
+    first = send("stranger", "report {token("tess")}")
+    id = first.lines()[0].cut_text(" id=").1 else panic("no id")
+    expect send("stranger", "report {token("tess")} 0") == "report round=0 page=0 pages=1 id={id}\n"
+    expect send("stranger", "report {token("tess")} -1") == ""
+  })
+}
+
+test "a request of 512 bytes is answered, and one of 513 isn't" {
+  (size, reply) = each((512, "welcome ann\n"), (513, ""))
+  with_relay(() => {
+    expect send("ann", "hello {token("ann")}".pad_end(size)) == reply
+  })
+}
+
+test "one name can have two tokens, and one token can be both a station's and the team's" {
+  stations = "{tokens(names[..3])},cy:{token("cy-again")}"
+  with_settings(stations, [], tokens(["tess", "ann"]), () => {
+    for owner in ["cy", "cy-again"] { expect send("cy", "hello {token(owner)}") == "welcome cy\n" }
+
+    dial_in(["ann"])
+    expect send("ann", "forget {token("ann")} bob") == "forgot bob\n"
+    report = send("ann", "report {token("ann")}")
+    expect report.count("\nclock ") == 3 and report.count("\nclock cy ") == 1
+  })
+}

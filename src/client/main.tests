@@ -404,3 +404,23 @@ test "an echo is stamped again as it leaves, so the responder's own time isn't t
     expect answer("probe 7 1") == "echo 7 1000 2000\n"
   })
 }
+
+test "the client won't run without a token" {
+  scenarios.run(main, autostart: false, () => {
+    result = run_command("--relay 127.0.0.1:9000 report")
+    expect result.exit_code == 2 and result.stderr.contains("TOKEN isn't set")
+  })
+}
+
+test "a station runs with a wander of 100 ms" {
+  with_played_relay("ann", "station --wander 100ms", client => {
+    expect answer("") == "hello {token("ann")}\n"
+    expect answer("start 7 bob").starts_with("probe 7 ") and client.exit_code() is none
+  })
+}
+
+test "a station refuses a wander of over 100 ms" {
+  with_played_relay("ann", "station --wander 101ms", client => {
+    expect client.wait_for_exit(1s) == 2 and client.stderr().contains("must be from 0s to 100ms")
+  })
+}
