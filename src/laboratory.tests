@@ -1,7 +1,6 @@
 // A made-up laboratory, for tests that need to know what the clocks really did.
 import random
 import ./exchange { Reading }
-import ./history { History }
 import ./round { Comparison }
 import ./schedule { Schedule }
 import ./station { Station }
@@ -19,7 +18,7 @@ pub fn Laboratory.run(edit self, rounds: Size) {
   for _ in 0..rounds {
     errors = @jitter.map(size => @rng.normal() * size)
     var closed = List<Comparison>()
-    for triangle in @schedule.next_round(present, History.new(0)) {
+    for triangle in @schedule.next_round(present) {
       ab = @compare(errors[triangle.b] - errors[triangle.a])
       bc = @compare(errors[triangle.c] - errors[triangle.b])
       ca = @compare(errors[triangle.a] - errors[triangle.c])

@@ -17,6 +17,7 @@ import ./round { ExchangeId, Round }
 import ./schedule { Schedule }
 import ./span { Span }
 import ./station { Station }
+import ./triangle { Triangle }
 import ./turns { Turns }
 
 // Sending costs more than receiving, so answering all of a flood would starve the exchanges.
@@ -87,10 +88,16 @@ pub fn Relay.serve(edit self) {
 // together than the interval. That would magnify the link's noise.
 fn Relay.start_round(edit self) {
   // The round's own plan is made first, and from nothing of the spans'. The later ones are theirs.
-  claim before Schedule.next_round(schedule, given, history) {
-    (Schedule.next_round.calls.size > 0
-        or (identical(schedule, old @schedule) and identical(history, old @history)))
+  claim before Schedule.next_round(schedule, given, _) {
+    (Schedule.next_round.calls.size > 0 or identical(schedule, old @schedule))
       and (last Roster.present returned present and given == present)
+  }
+
+  // If that plan is a new one, it's offered just the loops that fail.
+  claim before Schedule.next_round(schedule, given, failing) {
+    if Schedule.next_round.calls.size == 0 and schedule.needs_plan(given) {
+      every each: Triangle { failing.has(each) == (old @history).is_failing(each) }
+    }
   }
 
   claim before span.plan_round(_, number, given, own) {
@@ -112,7 +119,10 @@ fn Relay.start_round(edit self) {
   claim last span.plan_round(_, _, _, own) returned _ and @schedule.plan == own
 
   present = @roster.present(Clock.monotonic())
-  own = @schedule.next_round(present, @history)
+
+  // Finding the failing loops goes through the whole history, so it isn't done for every round.
+  failing = if @schedule.needs_plan(present) { @history.failing_triangles() } else { [] }
+  own = @schedule.next_round(present, failing)
   plan = span.plan_round(edit @spans, @history.current_round(), present, own)
   deadline = Clock.monotonic_micros() + @interval.micros() / 2
   @round = Round.new(plan, deadline, () => ExchangeId(clock.random_id(Int.max_value())))

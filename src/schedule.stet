@@ -1,5 +1,4 @@
 // Decides which triangles each round measures.
-import ./history { History }
 import ./planner { Planner, covers, has_no_repeats, is_among }
 import ./station { Station, is_rising }
 import ./triangle { Triangle }
@@ -17,8 +16,24 @@ pub type Schedule {
 
 pub fn Schedule.new() -> Schedule { Schedule { planner: Planner.new() } }
 
-// A newcomer waits for the next plan, so that one that comes and goes can't keep breaking this one.
-pub fn Schedule.next_round(edit self, present: [Station], history: History) -> List<Triangle> {
+// Whether the next round begins a new plan. A newcomer waits for that, so that one that comes and
+// goes can't keep breaking this one.
+pub fn Schedule.needs_plan(self, present: [Station]) -> Bool {
+  claim result == (@rounds_left == 0 or not @plan.any(chosen => is_among(chosen, present)))
+
+  @rounds_left == 0 or not @plan.any(chosen => can_meet(chosen, present))
+}
+
+fn can_meet(chosen: Triangle, present: [Station]) -> Bool {
+  chosen.corners().all(corner => present.has(corner))
+}
+
+// `failing` has the loops that a new plan may retry. It's only read if the schedule needs one.
+pub fn Schedule.next_round(
+  edit self,
+  present: [Station],
+  failing: [Triangle] = [],
+) -> List<Triangle> {
   require is_rising(present)
   spec surviving = (old @plan).filter(chosen => is_among(chosen, present))
   spec is_kept = old @rounds_left > 0 and not surviving.is_empty()
@@ -41,19 +56,16 @@ pub fn Schedule.next_round(edit self, present: [Station], history: History) -> L
       and (result == ordinary
         or (result.last() is some(extra)
           and result == ordinary + [extra]
-          and history.is_failing(extra)
+          and failing.has(extra)
           and not ordinary.has(extra)))
   }
 
   // A failing loop whose stations are present is left out only for one whose turn is sooner.
   claim every each: Triangle {
-    if not is_kept
-        and history.is_failing(each)
-        and is_among(each, present)
-        and not result.has(each) {
+    if not is_kept and failing.has(each) and is_among(each, present) and not result.has(each) {
       (last Planner.plan returned ordinary and result.size > ordinary.size)
         and result.last() is some(extra)
-        and history.is_failing(extra)
+        and failing.has(extra)
         and (old @planner).is_sooner(extra, each)
     }
   }
@@ -65,14 +77,13 @@ pub fn Schedule.next_round(edit self, present: [Station], history: History) -> L
     @planner.has_planned(old @planner, result)
   }
 
-  @plan.retain(kept => kept.corners().all(corner => present.has(corner)))
-  if @rounds_left == 0 or @plan.is_empty() {
+  if @needs_plan(present) {
     @plan = @planner.plan(present)
-    if @planner.retry(@plan, present, history.failing_triangles()) is some(extra) {
-      @plan.push(extra)
-    }
+    if @planner.retry(@plan, present, failing) is some(extra) { @plan.push(extra) }
 
     @rounds_left = rounds_per_plan
+  } else {
+    @plan.retain(kept => can_meet(kept, present))
   }
 
   @rounds_left -= 1
@@ -85,7 +96,7 @@ pub fn leaves_nobody_out(
   edit schedule: Schedule,
   station: Station,
   rounds: [List<Station>],
-  histories: [History; 8],
+  failing: [List<Triangle>; 8],
 ) -> Bool {
   proved require rounds.size == 8
   proved require every present in rounds {
@@ -97,7 +108,7 @@ pub fn leaves_nobody_out(
   for waited, present in rounds {
     invariant waited + schedule.rounds_left < 8
 
-    if schedule.next_round(present, histories[waited]).any(chosen => chosen.has(station)) {
+    if schedule.next_round(present, failing[waited]).any(chosen => chosen.has(station)) {
       return true
     }
   }
@@ -107,18 +118,18 @@ pub fn leaves_nobody_out(
 
 test "a plan lasts for eight rounds, and then takes in a newcomer" {
   var schedule = Schedule.new()
-  expect schedule.next_round([0, 1], History.new(0)).is_empty()
-  expect schedule.next_round([0, 1, 2], History.new(0)) == [Triangle { a: 0, b: 1, c: 2 }]
+  expect schedule.next_round([0, 1]).is_empty()
+  expect schedule.next_round([0, 1, 2]) == [Triangle { a: 0, b: 1, c: 2 }]
   for _ in 1..8 {
-    expect schedule.next_round([0, 1, 2, 3], History.new(0)) == [Triangle { a: 0, b: 1, c: 2 }]
+    expect schedule.next_round([0, 1, 2, 3]) == [Triangle { a: 0, b: 1, c: 2 }]
   }
 
-  expect schedule.next_round([0, 1, 2, 3], History.new(0)).any(chosen => chosen.has(3))
+  expect schedule.next_round([0, 1, 2, 3]).any(chosen => chosen.has(3))
 }
 
 test "a station that leaves ends its own triangle, and no other" {
   var schedule = Schedule.new()
-  _ = schedule.next_round([0, 1, 2, 3, 4, 5], History.new(0))
-  expect schedule.next_round([1, 2, 3, 4, 5], History.new(0)) == [Triangle { a: 3, b: 4, c: 5 }]
-  expect schedule.next_round([1, 2, 3], History.new(0)) == [Triangle { a: 1, b: 2, c: 3 }]
+  _ = schedule.next_round([0, 1, 2, 3, 4, 5])
+  expect schedule.next_round([1, 2, 3, 4, 5]) == [Triangle { a: 3, b: 4, c: 5 }]
+  expect schedule.next_round([1, 2, 3]) == [Triangle { a: 1, b: 2, c: 3 }]
 }

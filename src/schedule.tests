@@ -1,15 +1,4 @@
 import random
-import ./exchange { Reading }
-import ./round { Comparison }
-
-// A history in which just these loops fail.
-fn history_of(failing: [Triangle]) -> History {
-  side = Reading { offset: 1, delay: 0, at: 0 }
-  round = failing.map(triangle => Comparison { triangle, ab: side, bc: side, ca: side })
-  var history = History.new(0)
-  for _ in 0..3 { history.add_round(round, []) }
-  history
-}
 
 fn triangles_of(count: Size) -> List<Triangle> {
   var all = List<Triangle>()
@@ -52,19 +41,18 @@ test "the schedule agrees with a plain queue, as stations come and go and loops 
     }
 
     age += 1
-    expect schedule.next_round(present, history_of(failing.reversed())) == plan
+    expect schedule.next_round(present, failing.reversed()) == plan
   }
 }
 
 test "an extra triangle is stopped when one of its own stations leaves, and not before" {
   extra = Triangle { a: 1, b: 2, c: 4 }
-  history = history_of([extra])
   var schedule = Schedule.new()
   ordinary = [Triangle { a: 0, b: 1, c: 2 }, Triangle { a: 3, b: 4, c: 5 }]
-  expect schedule.next_round([0, 1, 2, 3, 4, 5], history) == ordinary[..] + [extra]
+  expect schedule.next_round([0, 1, 2, 3, 4, 5], [extra]) == ordinary[..] + [extra]
   if each(true, false) {
-    expect schedule.next_round([0, 1, 2, 3], history) == [ordinary[0]]
+    expect schedule.next_round([0, 1, 2, 3], [extra]) == [ordinary[0]]
   } else {
-    expect schedule.next_round([1, 2, 4, 5], history) == [extra]
+    expect schedule.next_round([1, 2, 4, 5], [extra]) == [extra]
   }
 }

@@ -1,5 +1,4 @@
 // A longer averaging time. A span of N rounds takes a reading in every Nth, by plans of its own.
-import ./history { History }
 import ./planner { has_no_repeats, is_among }
 import ./ranking { Ranking }
 import ./round { Comparison, Round }
@@ -71,16 +70,12 @@ pub fn Span.begin_round(edit self, number: Int, present: [Station]) -> List<Tria
   }
 
   // A reading takes the place of a round in the span's own schedule, where no loop is retried.
-  claim before Schedule.next_round(schedule, given, history) {
-    identical(schedule, old @schedule)
-      and given == present
-      and every each: Triangle { not history.is_failing(each) }
+  claim before Schedule.next_round(schedule, given, failing) {
+    identical(schedule, old @schedule) and given == present and failing.is_empty()
   }
 
   if not @reads_in(number) { return [] }
-
-  // No loop fails in an empty history, so none is retried.
-  @schedule.next_round(present, History.new(0))
+  @schedule.next_round(present)
 }
 
 pub fn Span.end_round(edit self, number: Int, round: Round) {

@@ -80,7 +80,7 @@ test "spans agree with a plain model, and share a round without measuring anythi
     }
 
     lost = rng.below(4 * count)
-    own = schedule.next_round(present, History.new(0))
+    own = schedule.next_round(present)
     var wanted = Set.of(own)
     for edit model in models {
       if number % model.length != 0 { continue }
