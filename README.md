@@ -219,6 +219,6 @@ The scripts in test/ run the built relay on a bad network, with 64 stations, a f
 | span | Each longer averaging time's plans and readings |
 | exchange, round | From stamps to offsets, and from offsets to closed triangles |
 | history, unsteadiness, ranking, loops, report | From closed triangles to the report |
-| readers, turns | Who is reading which report, and whose turn it is for a page |
+| publisher, readers, turns | The latest report, who is reading which, and whose turn it is for a page |
 | loops_spec, proofs/ | The terms of the claims about links, and their proof |
 | client/ | The sample station, the report's reader, and `forget` |

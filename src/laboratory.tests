@@ -1,6 +1,9 @@
 // A made-up laboratory, for tests that need to know what the clocks really did.
 import random
 import ./exchange { Reading }
+import ./history { History }
+import ./report
+import ./roster { Roster }
 import ./round { Comparison }
 import ./schedule { Schedule }
 import ./station { Station }
@@ -32,4 +35,9 @@ pub fn Laboratory.run(edit self, rounds: Size) {
 fn Laboratory.compare(edit self, offset: F64) -> Reading {
   measured = (offset + @rng.normal() * @link_jitter).to_int() else panic("jitter is small")
   Reading { offset: measured, delay: 0, at: @rounds.size * 1_000_000 }
+}
+
+// The report's lines, with no spans and nobody present.
+pub fn report_of(history: History, roster: Roster) -> List<Text> {
+  report.lines(roster, [], history.rank(), history.impossible_counts(), history.bad_links(), [])
 }

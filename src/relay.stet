@@ -10,6 +10,7 @@ import server/config
 import ./exchange { Hold, Reading, RelayTime, Stamps }
 import ./history { History }
 import ./planner { has_no_repeats }
+import ./publisher { Publisher }
 import ./report { ReportId }
 import ./request { max_request_size }
 import ./roster { Roster, Route }
@@ -42,7 +43,11 @@ pub type Relay {
   pages: Turns,
   schedule: Schedule = Schedule.new(),
   round: Round = Round.empty(),
+  publisher: Publisher = Publisher.new(),
 }
+  // So once a round has ended or a clock is forgotten, the latest report can't pass for a current
+  // one.
+  claim @publisher.is_not_ahead_of(@history)
 
 pub fn Relay.new(
   take socket: net.Socket,
@@ -64,7 +69,8 @@ pub fn Relay.serve(edit self) {
   // The claims below are on the functions that make these calls, so there must be no others.
   claim never uses Round.accept except [Relay.pass_on]
   claim never uses Roster.dial_in except [Relay.greet]
-  claim never uses History.report_page except [Relay.send_report]
+  claim never uses Publisher.publish except [Relay.send_report]
+  claim never uses Publisher.page except [Relay.send_report]
   claim never uses Round.new except [Relay.start_round]
   claim never uses Schedule.next_round except [Relay.start_round]
   claim never uses Span.begin_round except [Relay.start_round]
@@ -337,10 +343,9 @@ fn Relay.tell(self, station: Station, line: Str) {
 
 fn Relay.send_report(edit self, route: Route, token: Str, page: Size) {
   // A report takes one of the team's tokens, and goes only to whoever sent that.
-  claim before History.report_page(_, reader, number, _, spans, _, _) {
+  claim before Publisher.page(_, reader, number) {
     reader == route.sender
       and number == page
-      and identical(spans, old @spans)
       and any token_owner(_, given, tokens) returned :valid(_) {
         given == token and identical(tokens, old @team_tokens)
       }
@@ -349,16 +354,29 @@ fn Relay.send_report(edit self, route: Route, token: Str, page: Size) {
   claim before Datagrams.reply_from(_, to, from, _) { to == route.sender and from == route.dialed }
 
   // Each page takes its reader's turn.
-  claim before History.report_page(_, reader, _, _, _, _, _) {
+  claim before Publisher.page(_, reader, _) {
     last Turns.try_take(_, asker, _) returned true and asker == reader
   }
 
+  // A report is made just when one is needed, from all that the relay knows now.
+  claim before Publisher.page(_, _, _) {
+    Publisher.publish.calls.size
+      == if (old @publisher).needs_report(old @history, page) { 1 } else { 0 }
+  }
+
+  claim before Publisher.publish(_, history, _, lines) {
+    identical(history, old @history)
+      and (last Relay.report_lines(relay, _) returned made
+        and lines == made
+        and identical(relay, Relay { ..old self, pages: relay.pages }))
+  }
+
   // Each report that's made has an id that was drawn for it alone.
-  claim before History.report_page(_, _, _, _, _, _, id) {
+  claim before Publisher.publish(_, _, id, _) {
     last clock.random_id(limit) returned drawn and limit == Int.max_value() and Int(id) == drawn
   }
 
-  claim History.report_page.calls.size <= 1
+  claim Publisher.publish.calls.size <= 1 and Publisher.page.calls.size <= 1
 
   match token_owner(route.sender, token, @team_tokens) {
     :valid(_) => {}
@@ -367,9 +385,30 @@ fn Relay.send_report(edit self, route: Route, token: Str, page: Size) {
   }
 
   if not @pages.try_take(route.sender, Clock.monotonic()) { return }
-  new_id = ReportId(clock.random_id(Int.max_value()))
-  text = @history.report_page(route.sender, page, @roster, @spans, Clock.monotonic(), new_id)
+  if @publisher.needs_report(@history, page) {
+    id = ReportId(clock.random_id(Int.max_value()))
+    @publisher.publish(@history, id, @report_lines(Clock.monotonic()))
+  }
+
+  text = @publisher.page(route.sender, page)
   @send(route, text.trim_end())
+}
+
+fn Relay.report_lines(self, now: MonotonicTime) -> List<Text> {
+  claim result == report.lines(
+    @roster,
+    @roster.present(now),
+    @history.rank(),
+    @history.impossible_counts(),
+    @history.bad_links(),
+    @spans.map(each => each.rank()),
+  )
+
+  clocks = @history.rank()
+  impossible = @history.impossible_counts()
+  links = @history.bad_links()
+  at_spans = @spans.map(each => each.rank())
+  report.lines(@roster, @roster.present(now), clocks, impossible, links, at_spans)
 }
 
 // The round goes on as it would have, and what it measures with the clock is dropped as it ends.
