@@ -5,136 +5,114 @@ import ./round { Comparison }
 import ./station { Station, max_stations }
 import ./triangle { Link, Triangle }
 import ./unsteadiness
+import ./window { Window }
 
-// Old rounds are dropped for all clocks at once. If each kept its own, a jump in one clock could
-// outlast that clock's record in its partners', and be blamed on them.
 const rounds_kept = 1000
 
-// `tolerance` is how many picoseconds a loop may be out by. Mending a clock mends no link, so loops
-// are judged by all of `rounds`, and clocks only by what hasn't been forgotten.
+// Mending a clock mends no link, so nothing is ever forgotten in `for_links`.
 pub type History {
-  tolerance: i128,
-  rounds: List<List<Comparison>> = [],
-  counted: List<List<Comparison>> = [],  // those rounds, without what's been forgotten
-  impossible: List<List<Link>> = [],     // their impossible exchanges, likewise
-  forgotten: List<Station> = [],         // in the round that's under way
+  tolerance: i128,                 // how many picoseconds a loop may be out by
+  for_links: Window<Comparison>,   // the triangles that closed, which loops are judged by
+  for_clocks: Window<Comparison>,  // the same, which clocks are judged by
+  impossible: Window<Link>,        // the exchanges that were answered `impossible`
   pub readonly rounds_ended: Size = 0,
   pub readonly forgets: Size = 0,  // how many there have been, with none counted twice in a round
 }
-  claim @rounds.size <= 1000 and @counted.size == @rounds.size and @impossible.size == @rounds.size
-  claim every gone in @forgotten { has_no_record(gone, @counted, @impossible) }
+  claim @for_links.limit == 1000 and @for_clocks.limit == 1000 and @impossible.limit == 1000
+  claim @for_clocks.rounds.size == @for_links.rounds.size
+    and @impossible.rounds.size == @for_links.rounds.size
+  claim @for_links.forgotten.is_empty()
+  claim every each: Station {
+    @impossible.forgotten.has(each) == @for_clocks.forgotten.has(each)
+  }
 
-spec fn has_no_record(
-  station: Station,
-  counted: [List<Comparison>],
-  impossible: [List<Link>],
-) -> Bool {
-  not ranking.was_compared(station, counted) and every round in impossible {
-    every link in round { not link.has(station) }
+pub fn History.new(tolerance: i128) -> History {
+  History {
+    tolerance,
+    for_links: Window.new(rounds_kept),
+    for_clocks: Window.new(rounds_kept),
+    impossible: Window.new(rounds_kept),
   }
 }
-
-pub fn History.new(tolerance: i128) -> History { History { tolerance } }
 
 // The number of the round that's under way. The first is 1.
 pub fn History.current_round(self) -> Int { @rounds_ended + 1 }
 
-pub fn History.add_round(edit self, take closed: List<Comparison>, impossible: [Link]) {
-  claim @rounds == (old @rounds).last_items(999) + [old closed]
-  claim @rounds_ended == old @rounds_ended + 1 and @forgotten.is_empty()
+pub fn History.add_round(edit self, take closed: List<Comparison>, take impossible: List<Link>) {
+  claim @for_links.rounds == (old @for_links).rounds.last_items(999) + [old closed]
+  claim @for_clocks.has_added(old @for_clocks, old closed)
+  claim @impossible.has_added(old @impossible, old impossible)
+  claim @rounds_ended == old @rounds_ended + 1
   claim @tolerance == old @tolerance and @forgets == old @forgets
+  claim every gone in (old @for_clocks).forgotten { @has_no_record(gone) }
 
-  // All that the round measured counts, but for what it had of a clock that was forgotten in it.
-  claim @counted
-    == (old @counted).last_items(999)
-      + [(old closed).filter(each => not (old @forgotten).any(gone => each.triangle.has(gone)))]
-  claim @impossible
-    == (old @impossible).last_items(999)
-      + [impossible.filter(link => not (old @forgotten).any(gone => link.has(gone)))]
-
-  claim every gone in old @forgotten { has_no_record(gone, @counted, @impossible) }
-
-  if @rounds.size == rounds_kept {
-    _ = @rounds.remove(0)
-    _ = @counted.remove(0)
-    _ = @impossible.remove(0)
-  }
-
-  @counted.push(closed.filter(each => not each.triangle.has_any(@forgotten)))
-  @impossible.push(
-    impossible.filter(link => not @forgotten.has(link.low) and not @forgotten.has(link.high))
-  )
-  @rounds.push(closed)
-  @forgotten.clear()
+  @for_links.add_round(closed)
+  @for_clocks.add_round(closed)
+  @impossible.add_round(impossible)
   @rounds_ended += 1
 }
 
 // Drops the clock's triangles and impossible exchanges, up to the end of the round that's under
 // way.
 pub fn History.forget(edit self, station: Station) {
-  // Just the clock's own record goes. The links and the retries keep all that they had.
-  claim @counted
-    == (old @counted).map(round => round.filter(each => not each.triangle.has(station)))
-  claim @impossible == (old @impossible).map(round => round.filter(link => not link.has(station)))
-  claim every each: Station {
-    @forgotten.has(each) == (each == station or (old @forgotten).has(each))
-  }
+  spec is_repeated = (old @for_clocks).forgotten.has(station)
+  claim @for_clocks.has_forgotten(old @for_clocks, station)
+  claim @impossible.has_forgotten(old @impossible, station)
+  claim @forgets == old @forgets + if is_repeated { 0 } else { 1 }
 
-  claim @rounds == old @rounds
+  // The links and the retries keep all that they had.
+  claim @for_links == old @for_links
     and @tolerance == old @tolerance
     and @rounds_ended == old @rounds_ended
 
-  claim @forgets == old @forgets + if (old @forgotten).has(station) { 0 } else { 1 }
-
   // Nothing that the clock measured is left to count, and no other loses a sample but a shared one.
-  claim has_no_record(station, @counted, @impossible)
-  claim unsteadiness.samples(@counted)
-      == unsteadiness.samples(old @counted).filter(each => not each.triangle.has(station)) by {
-    unsteadiness.only_shared_samples_are_lost(old @counted, @counted, station)
+  claim @has_no_record(station)
+  claim unsteadiness.has_lost_only(station, (old @for_clocks).rounds, @for_clocks.rounds) by {
+    unsteadiness.only_shared_samples_are_lost((old @for_clocks).rounds, @for_clocks.rounds, station)
   }
 
-  // There's nothing more to drop, so a request that's resent doesn't cost another report.
-  if @forgotten.has(station) { return }
+  // A request that's resent doesn't cost another report.
+  if not @for_clocks.forgotten.has(station) { @forgets += 1 }
+  @for_clocks.forget(station)
+  @impossible.forget(station)
+}
 
-  for edit round in @counted { round.retain(closed => not closed.triangle.has(station)) }
-  for edit round in @impossible {
-    round.retain(link => link.low != station and link.high != station)
+spec fn History.has_no_record(self, station: Station) -> Bool {
+  not ranking.was_compared(station, @for_clocks.rounds) and every round in @impossible.rounds {
+    every link in round { not link.has(station) }
   }
-
-  @forgotten.push(station)
-  @forgets += 1
 }
 
 pub fn History.failing_triangles(self) -> List<Triangle> {
   claim every each: Triangle { result.has(each) == @is_failing(each) }
 
-  loops.failing_triangles(@rounds, @tolerance)
+  loops.failing_triangles(@for_links.rounds, @tolerance)
 }
 
 pub spec fn History.is_failing(self, triangle: Triangle) -> Bool {
-  loops.is_failing(triangle, @rounds, @tolerance)
+  loops.is_failing(triangle, @for_links.rounds, @tolerance)
 }
 
 pub fn History.bad_links(self) -> List<BadLink> {
-  claim result == loops.bad_links(@rounds, @tolerance)
+  claim result == loops.bad_links(@for_links.rounds, @tolerance)
 
-  loops.bad_links(@rounds, @tolerance)
+  loops.bad_links(@for_links.rounds, @tolerance)
 }
 
 pub fn History.rank(self) -> Ranking {
-  claim result == ranking.rank(@counted)
+  claim result == ranking.rank(@for_clocks.rounds)
 
-  ranking.rank(@counted)
+  ranking.rank(@for_clocks.rounds)
 }
 
 // Returns how many impossible exchanges each station was an end of.
 pub fn History.impossible_counts(self) -> [Int; max_stations] {
   claim every station: Station {
-    result[station] == @impossible.sum(round => round.count(link => link.has(station)))
+    result[station] == @impossible.rounds.sum(round => round.count(link => link.has(station)))
   }
 
   var counts = [0; max_stations]
-  for round in @impossible {
+  for round in @impossible.rounds {
     for link in round {
       counts[link.low] += 1
       counts[link.high] += 1

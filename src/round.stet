@@ -1,6 +1,6 @@
 // One round, in which the three sides of each planned triangle are measured at the same time.
 import ./exchange { Exchange, Hold, Outcome, Reading, RelayTime, Stamps }
-import ./station { Station }
+import ./station { Involving, Station }
 import ./triangle { Link, Triangle }
 
 // An id is random, so a datagram from an earlier round or an earlier run matches nothing.
@@ -8,6 +8,10 @@ pub type ExchangeId = distinct Int
 
 // A triangle whose three sides were all measured in one round.
 pub data Comparison { triangle: Triangle, ab: Reading, bc: Reading, ca: Reading }
+
+pub Comparison is Involving {
+  fn involves(self, station: Station) -> Bool { @triangle.has(station) }
+}
 
 pub data Side { id: ExchangeId, exchange: Exchange }
 

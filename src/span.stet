@@ -6,6 +6,7 @@ import ./schedule { Schedule }
 import ./station { Station, is_rising }
 import ./triangle { Triangle }
 import ./unsteadiness
+import ./window { Window }
 
 const readings_kept = 200
 const max_spans = 4
@@ -35,21 +36,18 @@ pub Lengths is FromText {
   }
 }
 
-// `readings` has the triangles that closed in each of the latest readings, even if none did,
-// without what's been forgotten.
 pub type Span {
   pub readonly length: Length,
   pub readonly schedule: Schedule = Schedule.new(),
-  pub readonly readings: List<List<Comparison>> = [],
-  pub readonly forgotten: List<Station> = [],  // in the round that's under way
+  pub readonly readings: Window<Comparison>,  // the triangles that closed in each
 }
-  claim @readings.size <= 200
-  claim every gone in @forgotten { not ranking.was_compared(gone, @readings) }
+  claim @readings.limit == 200
 
 pub fn Span.new(length: Length) -> Span {
-  claim result.length == length and result.readings.is_empty() and result.forgotten.is_empty()
+  claim result.length == length
+  claim result.readings.rounds.is_empty() and result.readings.forgotten.is_empty()
 
-  Span { length }
+  Span { length, readings: Window.new(readings_kept) }
 }
 
 fn Span.reads_in(self, number: Int) -> Bool { number % @length == 0 }
@@ -57,7 +55,7 @@ fn Span.reads_in(self, number: Int) -> Bool { number % @length == 0 }
 // Returns the triangles that the span wants measured in the round with this number.
 pub fn Span.begin_round(edit self, number: Int, present: [Station]) -> List<Triangle> {
   require is_rising(present)
-  claim @length == old @length and @readings == old @readings and @forgotten == old @forgotten
+  claim @length == old @length and @readings == old @readings
 
   // Only presence at a reading matters.
   claim if number % @length != 0 {
@@ -79,53 +77,38 @@ pub fn Span.begin_round(edit self, number: Int, present: [Station]) -> List<Tria
 }
 
 pub fn Span.end_round(edit self, number: Int, round: Round) {
-  spec closed = round.comparisons((old @schedule).plan)
+  // A reading has the whole triangles of the span's own plan. No other round adds anything.
+  claim if number % @length == 0 {
+    @readings.has_added(old @readings, round.comparisons((old @schedule).plan))
+  } else {
+    @readings.rounds == (old @readings).rounds and @readings.forgotten.is_empty()
+  }
 
-  // A reading has the whole triangles of the span's own plan, but for those of a clock that was
-  // forgotten in its round. No other round adds anything.
-  claim @readings
-    == if number % @length == 0 {
-      (old @readings).last_items(199)
-        + [closed.filter(each => not (old @forgotten).any(gone => each.triangle.has(gone)))]
-    } else {
-      old @readings
-    }
+  claim @length == old @length and identical(@schedule, old @schedule)
+  claim every gone in (old @readings).forgotten { not ranking.was_compared(gone, @readings.rounds) }
 
-  claim @length == old @length and identical(@schedule, old @schedule) and @forgotten.is_empty()
-  claim every gone in old @forgotten { not ranking.was_compared(gone, @readings) }
-
-  forgotten = replace(edit @forgotten, [])
-  if not @reads_in(number) { return }
-  if @readings.size == readings_kept { _ = @readings.remove(0) }
-  @readings.push(
-    round.comparisons(@schedule.plan).filter(each => not each.triangle.has_any(forgotten))
-  )
+  if @reads_in(number) {
+    @readings.add_round(round.comparisons(@schedule.plan))
+  } else {
+    @readings.skip_round()
+  }
 }
 
-// Drops the clock's triangles, up to the end of the round that's under way.
 pub fn Span.forget(edit self, station: Station) {
   claim @has_forgotten(old self, station)
 
   // Nothing that the clock measured is left to count, and no other loses a sample but a shared one.
-  claim not ranking.was_compared(station, @readings)
-  claim unsteadiness.samples(@readings)
-      == unsteadiness.samples(old @readings).filter(each => not each.triangle.has(station)) by {
-    unsteadiness.only_shared_samples_are_lost(old @readings, @readings, station)
+  claim not ranking.was_compared(station, @readings.rounds)
+  claim unsteadiness.has_lost_only(station, (old @readings).rounds, @readings.rounds) by {
+    unsteadiness.only_shared_samples_are_lost((old @readings).rounds, @readings.rounds, station)
   }
 
-  if @forgotten.has(station) { return }
-
-  for edit reading in @readings { reading.retain(closed => not closed.triangle.has(station)) }
-  @forgotten.push(station)
+  @readings.forget(station)
 }
 
-// Just the clock's own triangles go, and the plans stay as they were.
+// The plans stay as they were.
 pub spec fn Span.has_forgotten(self, before: Span, station: Station) -> Bool {
-  @readings
-      == before.readings.map(reading => reading.filter(each => not each.triangle.has(station)))
-    and (every each: Station {
-      @forgotten.has(each) == (each == station or before.forgotten.has(each))
-    })
+  @readings.has_forgotten(before.readings, station)
     and @length == before.length
     and identical(@schedule, before.schedule)
 }
@@ -133,13 +116,13 @@ pub spec fn Span.has_forgotten(self, before: Span, station: Station) -> Bool {
 pub data SpanRanking { length: Length, clocks: Ranking }
 
 pub fn Span.rank(self) -> SpanRanking {
-  spec all = unsteadiness.samples(@readings)
-  claim result.length == @length and result.clocks == ranking.rank(@readings)
+  spec all = unsteadiness.samples(@readings.rounds)
+  claim result.length == @length and result.clocks == ranking.rank(@readings.rounds)
 
   // A clock is named only from this span's readings, and only if it's over three times as unsteady
   // as its own path and as every other clock there.
   claim if result.clocks.wandering is some(station) {
-    ranking.was_compared(station, @readings)
+    ranking.was_compared(station, @readings.rounds)
       and all.sum(each => each.exact_share(station))
         > 9 * all.sum(each => each.exact_path_share(station))
       and 4 * all.sum(each => each.exact_share(station))
@@ -151,7 +134,7 @@ pub fn Span.rank(self) -> SpanRanking {
       }
   }
 
-  SpanRanking { length: @length, clocks: ranking.rank(@readings) }
+  SpanRanking { length: @length, clocks: ranking.rank(@readings.rounds) }
 }
 
 pub spec fn Span.wants(self, triangle: Triangle, number: Int) -> Bool {

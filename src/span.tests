@@ -42,7 +42,7 @@ test "a span keeps its latest 200 readings, empty ones too, and makes up none th
     span.end_round(number, measured(closed, number))
   }
 
-  expect span.readings.map(reading => reading.map(closed => Int(closed.ab.at)))
+  expect span.readings.rounds.map(reading => reading.map(closed => Int(closed.ab.at)))
     == List.filled_by(200, i => [102 + 2 * i].filter(number => number % 10 != 0))
 }
 
@@ -95,7 +95,7 @@ test "spans agree with a plain model, and share a round without measuring anythi
   }
 
   for at, span in spans {
-    expect models[at].readings == span.readings.map(
+    expect models[at].readings == span.readings.rounds.map(
       reading => reading.map(closed => closed.triangle).sorted_by(chosen => chosen.corners())
     )
   }
@@ -111,6 +111,6 @@ test "a span forgets a clock's triangles through the round of the request, and n
   }
 
   both = [Triangle { a: 0, b: 1, c: 2 }, Triangle { a: 3, b: 4, c: 5 }]
-  expect span.readings.map(reading => reading.map(closed => closed.triangle))
+  expect span.readings.rounds.map(reading => reading.map(closed => closed.triangle))
     == [3, 6, 9, 12].map(number => copy both[..if number <= asked_in { 1 } else { 2 }])
 }

@@ -5,6 +5,9 @@ pub const max_stations = 64
 // A station's position in the roster, which is sorted by name.
 pub type Station = Int where 0 <= it < max_stations
 
+// Something that belongs to the records of some stations, and goes when one of them is forgotten.
+pub trait Involving { involves(self, station: Station) -> Bool }
+
 pub fn is_rising(stations: [Station]) -> Bool {
   every i in 1..stations.size { stations[i - 1] < stations[i] }
 }

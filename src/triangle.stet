@@ -1,4 +1,4 @@
-import ./station { Station }
+import ./station { Involving, Station }
 
 // Three different stations. Its sides are measured from a to b, from b to c and from c to a.
 pub data Triangle { a: Station, b: Station, c: Station } where a < b < c
@@ -7,12 +7,16 @@ pub data Link { low: Station, high: Station } where low < high
 
 pub spec fn Link.has(self, station: Station) -> Bool { station == @low or station == @high }
 
-pub fn Triangle.has(self, station: Station) -> Bool {
-  station == @a or station == @b or station == @c
+pub Link is Involving {
+  fn involves(self, station: Station) -> Bool {
+    claim result == @has(station)
+
+    @low == station or @high == station
+  }
 }
 
-pub fn Triangle.has_any(self, stations: [Station]) -> Bool {
-  stations.has(@a) or stations.has(@b) or stations.has(@c)
+pub fn Triangle.has(self, station: Station) -> Bool {
+  station == @a or station == @b or station == @c
 }
 
 pub fn Triangle.corners(self) -> [Station; 3] { [@a, @b, @c] }

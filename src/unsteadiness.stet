@@ -157,9 +157,17 @@ pub proof fn only_shared_samples_are_lost(
   gone: Station,
 ) {
   require after == before.map(round => round.filter(each => not each.triangle.has(gone)))
-  claim samples(after) == samples(before).filter(each => not each.triangle.has(gone))
+  claim has_lost_only(gone, before, after)
 
   rounds_lose_shared_samples(before, after, gone, before.size)
+}
+
+pub spec fn has_lost_only(
+  gone: Station,
+  before: [List<Comparison>],
+  after: [List<Comparison>],
+) -> Bool {
+  samples(after) == samples(before).filter(each => not each.triangle.has(gone))
 }
 
 proof fn rounds_lose_shared_samples(
