@@ -2,9 +2,9 @@
 import ./loops { BadLink }
 import ./ranking { Ranking }
 import ./round { Comparison }
+import ./sampling
 import ./station { Station, max_stations }
 import ./triangle { Link, Triangle }
-import ./unsteadiness
 import ./window { Window }
 
 const rounds_kept = 1000
@@ -67,8 +67,8 @@ pub fn History.forget(edit self, station: Station) {
 
   // Nothing that the clock measured is left to count, and no other loses a sample but a shared one.
   claim @has_no_record(station)
-  claim unsteadiness.has_lost_only(station, (old @for_clocks).rounds, @for_clocks.rounds) by {
-    unsteadiness.only_shared_samples_are_lost((old @for_clocks).rounds, @for_clocks.rounds, station)
+  claim sampling.has_lost_only(station, (old @for_clocks).rounds, @for_clocks.rounds) by {
+    sampling.only_shared_samples_are_lost((old @for_clocks).rounds, @for_clocks.rounds, station)
   }
 
   // A request that's resent doesn't cost another report.

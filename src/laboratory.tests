@@ -1,12 +1,13 @@
 // A made-up laboratory, for tests that need to know what the clocks really did.
 import random
-import ./exchange { Reading }
+import ./exchange { Picoseconds, Reading }
 import ./history { History }
 import ./report
 import ./roster { Roster }
 import ./round { Comparison }
 import ./schedule { Schedule }
 import ./station { Station }
+import ./triangle { Triangle }
 
 pub data Laboratory {
   rng: random.Rng,
@@ -35,6 +36,19 @@ pub fn Laboratory.run(edit self, rounds: Size) {
 fn Laboratory.compare(edit self, offset: F64) -> Reading {
   measured = (offset + @rng.normal() * @link_jitter).to_int() else panic("jitter is small")
   Reading { offset: measured, delay: 0, at: @rounds.size * 1_000_000 }
+}
+
+// A round of clocks 0, 1 and 2, which are wrong by these many picoseconds at this second.
+pub fn round_at(second: Int, a: Picoseconds, b: Picoseconds, c: Picoseconds) -> List<Comparison> {
+  at = second * 1_000_000
+  [
+    Comparison {
+      triangle: Triangle { a: 0, b: 1, c: 2 },
+      ab: Reading { offset: b - a, delay: 0, at },
+      bc: Reading { offset: c - b, delay: 0, at },
+      ca: Reading { offset: a - c, delay: 0, at },
+    },
+  ]
 }
 
 // The report's lines, with no spans and nobody present.

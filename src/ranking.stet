@@ -1,7 +1,8 @@
 // Puts the clocks in order, and decides whether one of them stands out.
 import ./round { Comparison }
+import ./sampling { Sample }
 import ./station { Station, max_stations }
-import ./unsteadiness { Estimate, Sample }
+import ./unsteadiness { Estimate, exact_own_square, exact_path_share, exact_share }
 
 // To be singled out, a clock has to be this many times as unsteady as any other, and as its path,
 const lead = 3
@@ -13,7 +14,7 @@ const certainty = 4
 pub data Ranking { estimates: List<Estimate>, wandering: Station? }
 
 pub fn rank(rounds: [List<Comparison>]) -> Ranking {
-  spec all = unsteadiness.samples(rounds)
+  spec all = sampling.samples(rounds)
 
   // No clock is ranked or singled out unless it was in a triangle that closed.
   claim every each in result.estimates { was_compared(each.station, rounds) }
@@ -26,13 +27,14 @@ pub fn rank(rounds: [List<Comparison>]) -> Ranking {
 
   // Nor one that's no more than three times as unsteady as its own path, with no rounding.
   claim if result.wandering is some(station) {
-    all.sum(each => each.exact_share(station)) > 9 * all.sum(each => each.exact_path_share(station))
+    all.sum(each => exact_share(each, station))
+      > 9 * all.sum(each => exact_path_share(each, station))
   }
 
   // That's so of the path as it really was, whatever its partners' paths did.
   claim if result.wandering is some(station) {
-    4 * all.sum(each => each.exact_share(station))
-      > 9 * all.sum(each => each.exact_own_square(station))
+    4 * all.sum(each => exact_share(each, station))
+      > 9 * all.sum(each => exact_own_square(each, station))
   }
 
   // Each clock that has a sample is ranked once, by its own samples, with the least steady first.
@@ -49,7 +51,7 @@ pub fn rank(rounds: [List<Comparison>]) -> Ranking {
     (result.wandering == each.station) == stands_out(each, result.estimates)
   }
 
-  samples = unsteadiness.samples(rounds)
+  samples = sampling.samples(rounds)
   var estimates = List<Estimate>()
   for station in 0..max_stations {
     invariant every each in estimates { each.station < station and each.is_from(samples) }
@@ -132,25 +134,25 @@ fn singled_out(ranked: [Estimate]) -> Station? {
 // However wild they are, sixteen samples can't get a clock singled out if its others show nothing.
 pub proof fn a_few_samples_are_not_enough(clock: Estimate, ranked: [Estimate], all: [Sample]) {
   require clock.is_from(all), stands_out(clock, ranked)
-  claim all.count(each => each.exact_share(clock.station) != 0) > 16
+  claim all.count(each => exact_share(each, clock.station) != 0) > 16
 
   cauchy_schwarz(all, clock.station)
 }
 
 proof fn cauchy_schwarz(all: [Sample], station: Station) {
-  spec total = all.sum(each => each.exact_share(station))
-  spec squares = all.sum(each => each.exact_share(station) * each.exact_share(station))
+  spec total = all.sum(each => exact_share(each, station))
+  spec squares = all.sum(each => exact_share(each, station) * exact_share(each, station))
   claim squares >= 0
-  claim total * total <= all.count(each => each.exact_share(station) != 0) * squares
+  claim total * total <= all.count(each => exact_share(each, station) != 0) * squares
 
   if all.last() is some(last) {
     earlier = all[..all.size - 1]
     cauchy_schwarz(earlier, station)
     one_more_term(
-      earlier.sum(each => each.exact_share(station)),
-      earlier.sum(each => each.exact_share(station) * each.exact_share(station)),
-      earlier.count(each => each.exact_share(station) != 0),
-      last.exact_share(station),
+      earlier.sum(each => exact_share(each, station)),
+      earlier.sum(each => exact_share(each, station) * exact_share(each, station)),
+      earlier.count(each => exact_share(each, station) != 0),
+      exact_share(last, station),
     )
   }
 }

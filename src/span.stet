@@ -2,10 +2,11 @@
 import ./planner { has_no_repeats, is_among }
 import ./ranking { Ranking }
 import ./round { Comparison, Round }
+import ./sampling
 import ./schedule { Schedule }
 import ./station { Station, is_rising }
 import ./triangle { Triangle }
-import ./unsteadiness
+import ./unsteadiness { exact_own_square, exact_path_share, exact_share }
 import ./window { Window }
 
 const readings_kept = 200
@@ -99,8 +100,8 @@ pub fn Span.forget(edit self, station: Station) {
 
   // Nothing that the clock measured is left to count, and no other loses a sample but a shared one.
   claim not ranking.was_compared(station, @readings.rounds)
-  claim unsteadiness.has_lost_only(station, (old @readings).rounds, @readings.rounds) by {
-    unsteadiness.only_shared_samples_are_lost((old @readings).rounds, @readings.rounds, station)
+  claim sampling.has_lost_only(station, (old @readings).rounds, @readings.rounds) by {
+    sampling.only_shared_samples_are_lost((old @readings).rounds, @readings.rounds, station)
   }
 
   @readings.forget(station)
@@ -116,17 +117,17 @@ pub spec fn Span.has_forgotten(self, before: Span, station: Station) -> Bool {
 pub data SpanRanking { length: Length, clocks: Ranking }
 
 pub fn Span.rank(self) -> SpanRanking {
-  spec all = unsteadiness.samples(@readings.rounds)
+  spec all = sampling.samples(@readings.rounds)
   claim result.length == @length and result.clocks == ranking.rank(@readings.rounds)
 
   // A clock is named only from this span's readings, and only if it's over three times as unsteady
   // as its own path and as every other clock there.
   claim if result.clocks.wandering is some(station) {
     ranking.was_compared(station, @readings.rounds)
-      and all.sum(each => each.exact_share(station))
-        > 9 * all.sum(each => each.exact_path_share(station))
-      and 4 * all.sum(each => each.exact_share(station))
-        > 9 * all.sum(each => each.exact_own_square(station))
+      and all.sum(each => exact_share(each, station))
+        > 9 * all.sum(each => exact_path_share(each, station))
+      and 4 * all.sum(each => exact_share(each, station))
+        > 9 * all.sum(each => exact_own_square(each, station))
       and any named in result.clocks.estimates {
         named.station == station and every other in result.clocks.estimates {
           other.station == station or named.exact_variance() > 9 * other.exact_variance()

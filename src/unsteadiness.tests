@@ -1,22 +1,7 @@
 import random
-import ./exchange { Picoseconds, RelayTime }
-
-const corners = Triangle { a: 0, b: 1, c: 2 }
-
-fn reading(offset: Picoseconds, at: RelayTime) -> Reading { Reading { offset, delay: 0, at } }
-
-// The three clocks are wrong by these many picoseconds, at this second.
-fn round_at(second: Int, a: Picoseconds, b: Picoseconds, c: Picoseconds) -> List<Comparison> {
-  at = second * 1_000_000
-  [
-    Comparison {
-      triangle: corners,
-      ab: reading(b - a, at),
-      bc: reading(c - b, at),
-      ca: reading(a - c, at),
-    },
-  ]
-}
+import ./laboratory { round_at }
+import ./round { Comparison }
+import ./sampling { samples }
 
 fn deviation_of(station: Station, rounds: [List<Comparison>]) -> Int? {
   Int(try (try (try estimate(station, samples(rounds))).deviation()).to_u64())
@@ -84,32 +69,6 @@ test "a path has whichever estimate is larger in size, and the second on a tie" 
   }
 
   expect made.path_deviation()?.to_u64() == expected
-}
-
-test "a sample needs three rounds in a row, at rising times" {
-  expect samples([]).is_empty()
-  expect samples([round_at(0, 0, 0, 0), round_at(1, 0, 0, 0), [], round_at(3, 0, 0, 0)]).is_empty()
-  expect samples([round_at(0, 0, 0, 0), round_at(1, 0, 0, 0), round_at(1, 0, 0, 0)]).is_empty()
-}
-
-test "a sample follows its own triangle, wherever that is in each round" {
-  other = Triangle { a: 0, b: 1, c: 3 }
-  var rounds = List<List<Comparison>>()
-  for second, ahead in [0, 0, 2] {
-    steady = Comparison { ..round_at(second, 0, 7, 0)[0], triangle: other }
-    rounds.push(round_at(second, 0, ahead, 0))
-    rounds[second].insert(each(0, 1), steady)
-  }
-
-  still = Changes { ab: 0, bc: 0, ca: 0 }
-  expect samples(rounds).sorted_by(made => made.triangle.c) == [
-    Sample {
-      triangle: corners,
-      offsets: Changes { ab: 2_000_000, bc: -2_000_000, ca: 0 },
-      paths: still,
-    },
-    Sample { triangle: other, offsets: still, paths: still },
-  ]
 }
 
 test "the largest jump overflows nothing" {
