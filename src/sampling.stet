@@ -1,7 +1,7 @@
 // Takes samples of how much each link's rate changes, from triangles that close round after round.
 part proofs/forgetting
 
-import ./exchange { Reading }
+import ./exchange { Picoseconds, Reading, RelayTime }
 import ./round { Comparison }
 import ./station { Station }
 import ./triangle { Triangle }
@@ -12,15 +12,34 @@ pub type Rate = i128 where -(1 << 120) <= it <= 1 << 120
 // How much each side's rate changed, over three rounds in a row.
 pub data Changes { ab: Rate, bc: Rate, ca: Rate }
 
-// `paths` has half of each exchange's delay in place of its offset.
-pub data Sample { triangle: Triangle, offsets: Changes, paths: Changes }
+pub data Sample { triangle: Triangle, offsets: Changes, half_delays: Changes }
+
+// What a sample follows on each link. The offset shows the clocks, and the delay shows their paths.
+type Quantity = offset | half_delay
+
+data Point { value: Picoseconds, at: RelayTime }
+
+fn point(reading: Reading, quantity: Quantity) -> Point {
+  claim result.at == reading.at
+
+  // A measured delay is a whole number of nanoseconds, so half of it is exact.
+  claim match quantity {
+    :offset => result.value == reading.offset
+    :half_delay => -1 <= reading.delay - 2 * result.value <= 1
+  }
+
+  match quantity {
+    :offset => Point { value: reading.offset, at: reading.at }
+    :half_delay => Point { value: reading.delay / 2, at: reading.at }
+  }
+}
 
 // Uses the real times between the readings, so a round that's late doesn't make a fast clock look
 // unsteady. Returns none unless the times are in order.
-fn rate_change(first: Reading, second: Reading, third: Reading) -> Rate? {
-  spec rise_1 = second.offset - first.offset
+fn rate_change(first: Point, second: Point, third: Point) -> Rate? {
+  spec rise_1 = second.value - first.value
   spec span_1 = second.at - first.at
-  spec rise_2 = third.offset - second.offset
+  spec rise_2 = third.value - second.value
   spec span_2 = third.at - second.at
   claim (result is not none) == (first.at < second.at < third.at)
 
@@ -35,8 +54,8 @@ fn rate_change(first: Reading, second: Reading, third: Reading) -> Rate? {
   claim if result is some(change) and rise_2 * span_1 == rise_1 * span_2 { change == 0 }
 
   if not (first.at < second.at < third.at) { return none }
-  before = (second.offset - first.offset) * 1_000_000_000_000 / (second.at - first.at)
-  after = (third.offset - second.offset) * 1_000_000_000_000 / (third.at - second.at)
+  before = (second.value - first.value) * 1_000_000_000_000 / (second.at - first.at)
+  after = (third.value - second.value) * 1_000_000_000_000 / (third.at - second.at)
   proof quotients_differ(rise_1 * 1_000_000_000_000, span_1, rise_2 * 1_000_000_000_000, span_2)
   after - before
 }
@@ -48,57 +67,51 @@ proof fn quotients_differ(a: Int, m: Int, b: Int, n: Int) {
   claim if b * m == a * n { b / n == a / m }
 }
 
-fn changes(first: Comparison, second: Comparison, third: Comparison) -> Changes? {
-  spec ab = rate_change(first.ab, second.ab, third.ab)
-  spec bc = rate_change(first.bc, second.bc, third.bc)
-  spec ca = rate_change(first.ca, second.ca, third.ca)
+fn side_change(first: Reading, second: Reading, third: Reading, quantity: Quantity) -> Rate? {
+  claim result
+    == rate_change(point(first, quantity), point(second, quantity), point(third, quantity))
+
+  rate_change(point(first, quantity), point(second, quantity), point(third, quantity))
+}
+
+fn changes(
+  first: Comparison,
+  second: Comparison,
+  third: Comparison,
+  quantity: Quantity,
+) -> Changes? {
+  spec ab = side_change(first.ab, second.ab, third.ab, quantity)
+  spec bc = side_change(first.bc, second.bc, third.bc, quantity)
+  spec ca = side_change(first.ca, second.ca, third.ca, quantity)
   claim match result {
     some(made) => ab == made.ab and bc == made.bc and ca == made.ca
     none => ab is none or bc is none or ca is none
   }
 
   Changes {
-    ab: try rate_change(first.ab, second.ab, third.ab),
-    bc: try rate_change(first.bc, second.bc, third.bc),
-    ca: try rate_change(first.ca, second.ca, third.ca),
+    ab: try side_change(first.ab, second.ab, third.ab, quantity),
+    bc: try side_change(first.bc, second.bc, third.bc, quantity),
+    ca: try side_change(first.ca, second.ca, third.ca, quantity),
   }
-}
-
-// Puts half of each side's delay in place of its offset.
-fn as_paths(closed: Comparison) -> Comparison {
-  claim is_path_of(result.ab, closed.ab)
-  claim is_path_of(result.bc, closed.bc)
-  claim is_path_of(result.ca, closed.ca)
-
-  Comparison {
-    triangle: closed.triangle,
-    ab: Reading { ..closed.ab, offset: closed.ab.delay / 2 },
-    bc: Reading { ..closed.bc, offset: closed.bc.delay / 2 },
-    ca: Reading { ..closed.ca, offset: closed.ca.delay / 2 },
-  }
-}
-
-// A measured delay is a whole number of nanoseconds, so half of it is exact.
-spec fn is_path_of(path: Reading, side: Reading) -> Bool {
-  path.at == side.at and -1 <= side.delay - 2 * path.offset <= 1
 }
 
 fn sample(first: Comparison, second: Comparison, third: Comparison) -> Sample? {
   require first.triangle == third.triangle, second.triangle == third.triangle
-  spec offsets = changes(first, second, third)
-  spec paths = changes(as_paths(first), as_paths(second), as_paths(third))
+  spec offsets = changes(first, second, third, :offset)
+  spec half_delays = changes(first, second, third, :half_delay)
 
   // No sample is left out because of its delays.
   claim match result {
-    some(made) =>
-      made.triangle == third.triangle and offsets == made.offsets and paths == made.paths
+    some(made) => made.triangle == third.triangle
+      and offsets == made.offsets
+      and half_delays == made.half_delays
     none => offsets is none
   }
 
   Sample {
     triangle: third.triangle,
-    offsets: try changes(first, second, third),
-    paths: try changes(as_paths(first), as_paths(second), as_paths(third)),
+    offsets: try changes(first, second, third, :offset),
+    half_delays: try changes(first, second, third, :half_delay),
   }
 }
 

@@ -20,8 +20,8 @@ test "a sample follows its own triangle, wherever that is in each round" {
     Sample {
       triangle: Triangle { a: 0, b: 1, c: 2 },
       offsets: Changes { ab: 2_000_000, bc: -2_000_000, ca: 0 },
-      paths: still,
+      half_delays: still,
     },
-    Sample { triangle: other, offsets: still, paths: still },
+    Sample { triangle: other, offsets: still, half_delays: still },
   ]
 }

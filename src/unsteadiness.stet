@@ -29,7 +29,7 @@ fn path_share(sample: Sample, corner: Station) -> Integer {
   require sample.triangle.has(corner)
   claim result.value() == exact_path_share(sample, corner)
 
-  (toward, away) = sample.paths.beside(corner, sample.triangle)
+  (toward, away) = sample.half_delays.beside(corner, sample.triangle)
   Integer.from_i128(toward).mul(Integer.from_i128(away))
 }
 
@@ -37,8 +37,8 @@ fn own_square(sample: Sample, corner: Station) -> big.Nat {
   require sample.triangle.has(corner)
   claim result.value() == exact_own_square(sample, corner)
 
-  (toward, away) = sample.paths.beside(corner, sample.triangle)
-  opposite = sample.paths.ab + sample.paths.bc + sample.paths.ca - toward - away
+  (toward, away) = sample.half_delays.beside(corner, sample.triangle)
+  opposite = sample.half_delays.ab + sample.half_delays.bc + sample.half_delays.ca - toward - away
   doubled = Integer.from_i128(toward + away - opposite).magnitude
   doubled.mul(doubled)
 }
@@ -52,16 +52,16 @@ pub spec fn exact_share(sample: Sample, station: Station) -> Int {
 }
 
 pub spec fn exact_path_share(sample: Sample, station: Station) -> Int {
-  if station == sample.triangle.a { return sample.paths.ca * sample.paths.ab }
-  if station == sample.triangle.b { return sample.paths.ab * sample.paths.bc }
-  if station == sample.triangle.c { return sample.paths.bc * sample.paths.ca }
+  if station == sample.triangle.a { return sample.half_delays.ca * sample.half_delays.ab }
+  if station == sample.triangle.b { return sample.half_delays.ab * sample.half_delays.bc }
+  if station == sample.triangle.c { return sample.half_delays.bc * sample.half_delays.ca }
   0
 }
 
 // The square of twice the change in a station's own delay, which is the half delays of its two
 // links, less that of the third, all halved. Doubling it keeps it whole.
 pub spec fn exact_own_square(sample: Sample, station: Station) -> Int {
-  Changes { ab, bc, ca } = sample.paths
+  Changes { ab, bc, ca } = sample.half_delays
   if station == sample.triangle.a { return (ca + ab - bc) * (ca + ab - bc) }
   if station == sample.triangle.b { return (ab + bc - ca) * (ab + bc - ca) }
   if station == sample.triangle.c { return (bc + ca - ab) * (bc + ca - ab) }
@@ -71,7 +71,7 @@ pub spec fn exact_own_square(sample: Sample, station: Station) -> Int {
 // Starts from what really happened. However the three paths changed, and however those changes are
 // related, each station's square has its own path's change and nothing of its partners'.
 pub proof fn finds_each_path_alone(s: Sample, a: Int, b: Int, c: Int) {
-  require s.paths.ab == a + b, s.paths.bc == b + c, s.paths.ca == c + a
+  require s.half_delays.ab == a + b, s.half_delays.bc == b + c, s.half_delays.ca == c + a
 
   claim exact_own_square(s, s.triangle.a) == 4 * a * a
   claim exact_own_square(s, s.triangle.b) == 4 * b * b
