@@ -1,7 +1,9 @@
 // A made-up laboratory, for tests that need to know what the clocks really did.
+import big { Integer }
 import random
 import ./exchange { Picoseconds, Reading }
 import ./history { History }
+import ./path_estimates { PathEstimates }
 import ./report
 import ./roster { Roster }
 import ./round { Comparison }
@@ -49,6 +51,11 @@ pub fn round_at(second: Int, a: Picoseconds, b: Picoseconds, c: Picoseconds) -> 
       ca: Reading { offset: a - c, delay: 0, at },
     },
   ]
+}
+
+// A path whose estimates have these totals, in the units of a clock's.
+pub fn path_with(shared: Int = 0, own: Size = 0) -> PathEstimates {
+  PathEstimates { shared: Integer.from_int(4 * shared), own: big.Nat.from_u64(4 * u64(own)) }
 }
 
 // The report's lines, with no spans and nobody present.

@@ -1,8 +1,9 @@
 // Puts the clocks in order, and decides whether one of them stands out.
+import ./path_estimates
 import ./round { Comparison }
 import ./sampling { Sample }
 import ./station { Station, max_stations }
-import ./unsteadiness { Estimate, exact_own_square, exact_path_share, exact_share }
+import ./unsteadiness { Estimate, exact_share }
 
 // To be singled out, a clock has to be this many times as unsteady as any other, and as its path,
 const lead = 3
@@ -25,17 +26,8 @@ pub fn rank(rounds: [List<Comparison>]) -> Ranking {
     any each in result.estimates { each.station == station and each.total.value() > 0 }
   }
 
-  // Nor one that's no more than three times as unsteady as its own path, with no rounding.
-  claim if result.wandering is some(station) {
-    all.sum(each => exact_share(each, station))
-      > 9 * all.sum(each => exact_path_share(each, station))
-  }
-
-  // That's so of the path as it really was, whatever its partners' paths did.
-  claim if result.wandering is some(station) {
-    4 * all.sum(each => exact_share(each, station))
-      > 9 * all.sum(each => exact_own_square(each, station))
-  }
+  // Nor one that's no more than three times as unsteady as its own path.
+  claim if result.wandering is some(station) { beats_its_path(station, all) }
 
   // Each clock that has a sample is ranked once, by its own samples, with the least steady first.
   claim every each in result.estimates { each.is_from(all) }
@@ -91,6 +83,12 @@ pub spec fn was_compared(station: Station, rounds: [List<Comparison>]) -> Bool {
   }
 }
 
+// By both estimates, with no rounding. One is of the path as it really was, whatever its partners'
+// paths did.
+pub spec fn beats_its_path(station: Station, all: [Sample]) -> Bool {
+  path_estimates.is_beaten_in(all, station, all.sum(each => exact_share(each, station)), 9)
+}
+
 pub spec fn is_ranked(estimates: [Estimate]) -> Bool {
   every j in 0..estimates.size {
     every i in 0..j {
@@ -106,8 +104,7 @@ pub spec fn stands_out(clock: Estimate, all: [Estimate]) -> Bool {
   total = clock.total.value()
   total > 0
     and total * total > 16 * clock.squares.value()
-    and -total < 9 * clock.path_total.value() < total
-    and 9 * clock.own_squares.value() < 4 * total
+    and clock.path.is_beaten(total, 9)
     and every other in all {
       other.station == clock.station
         or -clock.exact_variance() < 9 * other.exact_variance() < clock.exact_variance()
@@ -182,5 +179,5 @@ fn is_far_above(estimate: Estimate, other: Estimate) -> Bool {
 
 // The two are from the same samples, so their totals compare as their variances would unrounded.
 fn is_far_above_its_path(estimate: Estimate) -> Bool {
-  estimate.total.mul_int(4).compare(estimate.path_quarters().abs().mul_int(lead * lead)) > 0
+  estimate.path.is_far_below(estimate.total, lead * lead)
 }

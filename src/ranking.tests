@@ -1,6 +1,6 @@
 import big { Integer }
 import random
-import ./laboratory { Laboratory }
+import ./laboratory { Laboratory, path_with }
 
 fn rank_after(rounds: Size, jitter: [F64], link_jitter: F64 = 0.0, seed: Int = 0) -> Ranking {
   var lab = Laboratory { rng: random.new(seed), jitter: copy jitter, link_jitter }
@@ -32,12 +32,10 @@ test "nobody is singled out among perfect clocks, or on the first few samples" {
 }
 
 // A station's estimate, with this variance and no spread.
-fn certain(station: Station, variance: Int, path: Int = 0, own_path: Int = 0) -> Estimate {
+fn certain(station: Station, variance: Int, shared: Int = 0, own: Size = 0) -> Estimate {
   total = Integer.from_int(200 * variance)
   squares = Integer.from_int(400 * variance * variance)
-  path_total = Integer.from_int(200 * path)
-  own_squares = Integer.from_int(800 * own_path).magnitude
-  Estimate { station, samples: 100, total, squares, path_total, own_squares }
+  Estimate { station, samples: 100, total, squares, path: path_with(200 * shared, 200 * own) }
 }
 
 test "a negative estimate blocks a verdict just as a positive one of the same size would" {
@@ -49,10 +47,10 @@ test "a negative estimate blocks a verdict just as a positive one of the same si
 }
 
 test "a clock has to have over nine times its path's larger variance, whichever that one's sign is" {
-  (path, own_path) = each((100, 0), (-100, 0), (-100, 99), (0, 100), (-99, 100), (100, 100))
+  (shared, own) = each((100, 0), (-100, 0), (-100, 99), (0, 100), (-99, 100), (100, 100))
   others = [certain(1, 0), certain(2, 0)]
-  expect singled_out([certain(0, 900, path, own_path)] + others) is none
-  expect singled_out([certain(0, 901, path, own_path)] + others) == 0
+  expect singled_out([certain(0, 900, shared, own)] + others) is none
+  expect singled_out([certain(0, 901, shared, own)] + others) == 0
 }
 
 test "rounding doesn't name a clock that's just three times as unsteady as its path" {
@@ -60,14 +58,14 @@ test "rounding doesn't name a clock that's just three times as unsteady as its p
   clock = Estimate {
     ..certain(0, 904),
     total: Integer.from_int(180_900),
-    path_total: Integer.from_int(20_100),
+    path: path_with(shared: 20_100),
   }
 
   expect singled_out([clock, certain(1, 0), certain(2, 0)]) is none
 }
 
 test "another clock's path blocks no verdict" {
-  expect singled_out([certain(0, 900), certain(1, 0, path: 9000), certain(2, 0)]) == 0
+  expect singled_out([certain(0, 900), certain(1, 0, shared: 9000), certain(2, 0)]) == 0
 }
 
 test "bad links that make one estimate very negative don't get another clock singled out" {

@@ -248,7 +248,7 @@ fn figures_of(estimate: Estimate) -> Figures {
   claim result.samples == estimate.samples
   claim result.path == deviation_text(estimate.path_deviation())
   claim if estimate.total.value() < 0 { result.value == "unresolved" }
-  claim if estimate.has_unresolved_path() { result.path == "unresolved" }
+  claim if estimate.path.is_unresolved() { result.path == "unresolved" }
 
   Figures {
     value: deviation_text(estimate.deviation()),

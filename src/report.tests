@@ -1,4 +1,5 @@
 import big { Integer }
+import ./laboratory { path_with }
 import ./triangle { Link }
 
 fn estimate(station: Station, total: Int, path_total: Int) -> Estimate {
@@ -7,8 +8,7 @@ fn estimate(station: Station, total: Int, path_total: Int) -> Estimate {
     samples: 2,
     total: Integer.from_int(total),
     squares: Integer.from_int(0),
-    path_total: Integer.from_int(path_total),
-    own_squares: big.Nat.from_u64(0),
+    path: path_with(shared: path_total),
   }
 }
 

@@ -6,7 +6,6 @@ import ./sampling
 import ./schedule { Schedule }
 import ./station { Station, is_rising }
 import ./triangle { Triangle }
-import ./unsteadiness { exact_own_square, exact_path_share, exact_share }
 import ./window { Window }
 
 const readings_kept = 200
@@ -124,10 +123,7 @@ pub fn Span.rank(self) -> SpanRanking {
   // as its own path and as every other clock there.
   claim if result.clocks.wandering is some(station) {
     ranking.was_compared(station, @readings.rounds)
-      and all.sum(each => exact_share(each, station))
-        > 9 * all.sum(each => exact_path_share(each, station))
-      and 4 * all.sum(each => exact_share(each, station))
-        > 9 * all.sum(each => exact_own_square(each, station))
+      and ranking.beats_its_path(station, all)
       and any named in result.clocks.estimates {
         named.station == station and every other in result.clocks.estimates {
           other.station == station or named.exact_variance() > 9 * other.exact_variance()

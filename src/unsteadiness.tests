@@ -1,5 +1,5 @@
 import random
-import ./laboratory { round_at }
+import ./laboratory { path_with, round_at }
 import ./round { Comparison }
 import ./sampling { samples }
 
@@ -55,8 +55,8 @@ test "a change that slows both of a clock's links is its path's, and one that's 
   expect paths.all(made => made.total.is_zero())
 }
 
-test "a path has whichever estimate is larger in size, and the second on a tie" {
-  (first, second, expected) =
+test "a path has whichever estimate is larger in size, and that of its own delay on a tie" {
+  (shared, own, expected) =
     each((9, 4, 3), (4, 9, 3), (-4, 9, 3), (-9, 9, 3), (-10, 9, none), (0, 0, 0))
   zero = Integer.from_int(0)
   made = Estimate {
@@ -64,8 +64,7 @@ test "a path has whichever estimate is larger in size, and the second on a tie" 
     samples: 1,
     total: zero,
     squares: zero,
-    path_total: Integer.from_int(2 * first),
-    own_squares: Integer.from_int(8 * second).magnitude,
+    path: path_with(2 * shared, 2 * own),
   }
 
   expect made.path_deviation()?.to_u64() == expected
