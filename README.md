@@ -220,6 +220,6 @@ The scripts in test/ run the built relay on a bad network, with 64 stations, a f
 | exchange, round | From stamps to offsets, and from offsets to closed triangles |
 | window | The latest rounds or readings, less what's been forgotten |
 | history, sampling, unsteadiness, path_estimates, ranking, loops, report | From closed triangles to the report |
-| publisher, readers, turns | The latest report, who is reading which, and whose turn it is for a page |
+| paging, publisher, readers, turns | The report's pages, the latest report, who is reading which, and whose turn it is for a page |
 | loops_spec, proofs/ | The terms of the claims about links, and the proofs about links and forgetting |
 | client/ | The sample station, the report's reader, and `forget` |

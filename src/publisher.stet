@@ -1,11 +1,12 @@
 // Keeps the latest report, since making one is slow, and chooses which report each page is from.
 import net
 import ./history { History }
+import ./paging
 import ./readers { Readers }
-import ./report { Report, ReportId }
+import ./report
 
 // `forgets` is the history's count of them when the report was made.
-type Edition { report: Frozen<Report>, forgets: Size }
+type Edition { report: Frozen<paging.Report>, forgets: Size }
 
 pub type Publisher { latest: Edition? = none, readers: Readers = Readers.new() }
 
@@ -37,13 +38,13 @@ pub fn Publisher.needs_report(self, history: History, page: Size) -> Bool {
 }
 
 // The lines have to be from the history as it is now.
-pub fn Publisher.publish(edit self, history: History, id: ReportId, lines: [Text]) {
+pub fn Publisher.publish(edit self, history: History, id: paging.ReportId, lines: [Text]) {
   claim @latest is some(made)
-    and made.report == Frozen.of(Report.new(history.rounds_ended, id, lines))
+    and made.report == Frozen.of(paging.Report.new(history.rounds_ended, id, lines))
     and made.forgets == history.forgets
   claim @readers == old @readers
 
-  report = Frozen.of(Report.new(history.rounds_ended, id, lines))
+  report = Frozen.of(paging.Report.new(history.rounds_ended, id, lines))
   @latest = Edition { report, forgets: history.forgets }
 }
 

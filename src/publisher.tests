@@ -15,7 +15,7 @@ fn three_page_desk() -> Desk {
 
 fn Desk.page(edit self, number: Size, reader: u16 = 0) -> Text {
   if @publisher.needs_report(@history, number) {
-    @publisher.publish(@history, ReportId(0), report_of(@history, @roster))
+    @publisher.publish(@history, paging.ReportId(0), report_of(@history, @roster))
   }
 
   @publisher.page(net.fake_sender([10, 0, 0, 1], reader), number)

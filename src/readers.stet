@@ -1,12 +1,13 @@
 // The report that each reader is partway through. If they all shared one, a reader who began again
 // would send the others back to page 1, and they could keep each other from ever finishing.
 import net
-import ./report { Report }
+import ./paging
+import ./report
 
 // The longest report takes about 280 KB.
 const max_readers = 64
 
-type Reader { address: net.Peer, report: Frozen<Report> }
+type Reader { address: net.Peer, report: Frozen<paging.Report> }
 
 // In each list, the reader who asked last is at the end. `recent` has even those who were sent
 // their last page, since that can be lost. `unfinished` doesn't, so they can't crowd out a slow
@@ -16,7 +17,7 @@ pub type Readers { recent: List<Reader> = [], unfinished: List<Reader> = [] }
 
 pub fn Readers.new() -> Readers { Readers {} }
 
-pub fn Readers.report_of(self, address: net.Peer) -> Frozen<Report>? {
+pub fn Readers.report_of(self, address: net.Peer) -> Frozen<paging.Report>? {
   // A reader who is in either list gets a report of its own.
   spec known = @recent + @unfinished
   claim match result {
@@ -29,7 +30,7 @@ pub fn Readers.report_of(self, address: net.Peer) -> Frozen<Report>? {
 }
 
 // Notes that the reader was sent this page of the report.
-pub fn Readers.note(edit self, address: net.Peer, report: Frozen<Report>, page: Size) {
+pub fn Readers.note(edit self, address: net.Peer, report: Frozen<paging.Report>, page: Size) {
   claim @has_noted(old self, address, report, page)
   claim @report_of(address) == report
 
@@ -49,7 +50,7 @@ pub spec fn Readers.has_noted(
   self,
   before: Readers,
   address: net.Peer,
-  report: Frozen<Report>,
+  report: Frozen<paging.Report>,
   page: Size,
 ) -> Bool {
   others = before.recent.filter(reader => reader.address != address)

@@ -9,9 +9,10 @@ import server/auth_throttle
 import server/config
 import ./exchange { Hold, Reading, RelayTime, Stamps }
 import ./history { History }
+import ./paging { ReportId }
 import ./planner { has_no_repeats }
 import ./publisher { Publisher }
-import ./report { ReportId }
+import ./report
 import ./request { max_request_size }
 import ./roster { Roster, Route }
 import ./round { ExchangeId, Round }
