@@ -10,6 +10,8 @@ import ./unsteadiness { Estimate }
 // What a clock's line says of its estimate.
 data Figures { value: Text, samples: Size, path: Text }
 
+data Row { station: Station, figures: Figures }
+
 const no_figures = Figures { value: "unmeasured", samples: 0, path: "unmeasured" }
 
 // `impossible` has each station's count of impossible exchanges.
@@ -21,56 +23,56 @@ pub fn lines(
   links: [BadLink],
   spans: [SpanRanking],
 ) -> List<Text> {
-  spec ranked = clocks.estimates
-  spec unranked =
-    roster.stations().filter(station => not ranked.any(each => each.station == station))
+  spec rows = rows_of(roster, clocks)
+  spec spans_begin = 1 + rows.size + links.size
 
-  spec spans_begin = 1 + ranked.size + unranked.size + links.size
-
-  // The lines are the verdict, the ranking, the other stations, the bad links and the spans, and no
-  // more.
+  // The lines are the verdict, the clocks, the bad links and the spans, and no more.
   claim result.size >= spans_begin
-  claim result[spans_begin..] == spans.flat_map(each => span_lines(roster, each))
   claim is_first_line(result[0], roster, clocks, spans)
-
-  claim every i, each in ranked {
-    result[1 + i] == clock_text(roster, present, impossible, each.station, figures_of(each))
+  claim every i, row in rows {
+    result[1 + i] == clock_text(roster, present, impossible, row)
   }
 
-  claim every i, station in unranked {
-    shown = Figures { value: "unmeasured", samples: 0, path: "unmeasured" }
-    result[1 + ranked.size + i] == clock_text(roster, present, impossible, station, shown)
-  }
-
-  claim every i, bad in links {
-    result[1 + ranked.size + unranked.size + i] == link_text(roster, bad)
-  }
+  claim every i, bad in links { result[1 + rows.size + i] == link_text(roster, bad) }
+  claim result[spans_begin..] == spans.flat_map(each => span_lines(roster, each))
 
   // Whatever else is wrong with a report, a negative estimate isn't shown as a number.
-  claim every i, each in ranked {
+  claim every i, each in clocks.estimates {
     if each.total.value() < 0 {
-      shown = Figures { ..figures_of(each), value: "unresolved" }
-      result[1 + i] == clock_text(roster, present, impossible, each.station, shown)
+      figures = Figures { ..figures_of(each), value: "unresolved" }
+      shown = Row { station: each.station, figures }
+      result[1 + i] == clock_text(roster, present, impossible, shown)
     }
   }
 
-  var all = List<Text>()
-  all.push(first_line(roster, clocks, spans))
-  for each in clocks.estimates {
-    all.push(clock_line(roster, present, impossible, each.station, figures_of(each)))
-  }
-
-  all.append(
-    unmeasured(roster, clocks)
-      .map(station => clock_line(roster, present, impossible, station, no_figures))
-  )
+  var all: List<Text> = [first_line(roster, clocks, spans)]
+  all.append(rows_of(roster, clocks).map(row => clock_line(roster, present, impossible, row)))
   all.append(links.map(bad => link_line(roster, bad)))
   all.append(spans.flat_map(each => span_lines(roster, each)))
   all
 }
 
-fn unmeasured(roster: Roster, clocks: Ranking) -> List<Station> {
-  roster.stations().filter(station => not clocks.estimates.any(each => each.station == station))
+// Returns the ranked clocks in their order, and then the other stations.
+fn rows_of(roster: Roster, clocks: Ranking) -> List<Row> {
+  spec ranked = clocks.estimates
+  spec unranked =
+    roster.stations().filter(station => not ranked.any(each => each.station == station))
+
+  claim result.size == ranked.size + unranked.size
+  claim every i, each in ranked {
+    result[i] == Row { station: each.station, figures: figures_of(each) }
+  }
+
+  claim every i, station in unranked {
+    figures = Figures { value: "unmeasured", samples: 0, path: "unmeasured" }
+    result[ranked.size + i] == Row { station, figures }
+  }
+
+  unmeasured =
+    roster.stations().filter(station => not clocks.estimates.any(each => each.station == station))
+  var rows = clocks.estimates.map(each => Row { station: each.station, figures: figures_of(each) })
+  rows.append(unmeasured.map(station => Row { station, figures: no_figures }))
+  rows
 }
 
 // Most readers see only this line, so it falls back on the shortest span that names a clock.
@@ -114,34 +116,23 @@ fn verdict_line(roster: Roster, clocks: Ranking) -> Text {
 }
 
 fn span_lines(roster: Roster, at_span: SpanRanking) -> List<Text> {
-  spec ranked = at_span.clocks.estimates
-  spec unranked =
-    roster.stations().filter(station => not ranked.any(each => each.station == station))
+  spec rows = rows_of(roster, at_span.clocks)
 
-  // The lines are the span's verdict, its ranking and the other stations, and no more.
-  claim result.size == 1 + ranked.size + unranked.size
+  // The lines are the span's verdict and its clocks, and no more.
+  claim result.size == 1 + rows.size
   claim result[0] == "span {at_span.length} ".bytes + verdict_text(roster, at_span.clocks)
-  claim every i, each in ranked {
-    result[1 + i] == span_clock_text(roster, at_span.length, each.station, figures_of(each))
-  }
-
-  claim every i, station in unranked {
-    shown = Figures { value: "unmeasured", samples: 0, path: "unmeasured" }
-    result[1 + ranked.size + i] == span_clock_text(roster, at_span.length, station, shown)
+  claim every i, row in rows {
+    result[1 + i] == span_clock_text(roster, at_span.length, row)
   }
 
   SpanRanking { length, clocks } = at_span
   var all: List<Text> = ["span {length} {verdict_line(roster, clocks)}"]
-  all.append(
-    clocks.estimates.map(each => span_clock_line(roster, length, each.station, figures_of(each)))
-  )
-  all.append(
-    unmeasured(roster, clocks).map(station => span_clock_line(roster, length, station, no_figures))
-  )
+  all.append(rows_of(roster, clocks).map(row => span_clock_line(roster, length, row)))
   all
 }
 
-spec fn span_clock_text(roster: Roster, length: Int, station: Station, figures: Figures) -> [u8] {
+spec fn span_clock_text(roster: Roster, length: Int, row: Row) -> [u8] {
+  Row { station, figures } = row
   "span {length} clock ".bytes
     + roster.name_of(station)
     + " ".bytes
@@ -150,20 +141,20 @@ spec fn span_clock_text(roster: Roster, length: Int, station: Station, figures: 
     + figures.path.bytes
 }
 
-fn span_clock_line(roster: Roster, length: Int, station: Station, figures: Figures) -> Text {
-  claim result == span_clock_text(roster, length, station, figures)
+fn span_clock_line(roster: Roster, length: Int, row: Row) -> Text {
+  claim result == span_clock_text(roster, length, row)
 
-  Figures { value, samples, path } = figures
-  "span {length} clock {roster.name(station)} {value} samples={samples} path={path}"
+  Figures { value, samples, path } = row.figures
+  "span {length} clock {roster.name(row.station)} {value} samples={samples} path={path}"
 }
 
 spec fn clock_text(
   roster: Roster,
   present: [Station],
   impossible: [Int; max_stations],
-  station: Station,
-  figures: Figures,
+  row: Row,
 ) -> [u8] {
+  Row { station, figures } = row
   "clock ".bytes
     + roster.name_of(station)
     + " ".bytes
@@ -173,6 +164,20 @@ spec fn clock_text(
     + " path=".bytes
     + figures.path.bytes
     + " impossible={impossible[station]}".bytes
+}
+
+fn clock_line(
+  roster: Roster,
+  present: [Station],
+  impossible: [Int; max_stations],
+  row: Row,
+) -> Text {
+  claim result == clock_text(roster, present, impossible, row)
+
+  Row { station, figures: Figures { value, samples, path } } = row
+  presence = if present.has(station) { "present" } else { "absent" }
+  count = impossible[station]
+  "clock {roster.name(station)} {value} samples={samples} {presence} path={path} impossible={count}"
 }
 
 spec fn link_text(roster: Roster, bad: BadLink) -> [u8] {
@@ -188,21 +193,6 @@ fn link_line(roster: Roster, bad: BadLink) -> Text {
 
   ends = "{roster.name(bad.link.low)} {roster.name(bad.link.high)}"
   "link {ends} failed={bad.failed} passed={bad.passed} miss_ps={bad.largest_miss}"
-}
-
-fn clock_line(
-  roster: Roster,
-  present: [Station],
-  impossible: [Int; max_stations],
-  station: Station,
-  figures: Figures,
-) -> Text {
-  claim result == clock_text(roster, present, impossible, station, figures)
-
-  Figures { value, samples, path } = figures
-  presence = if present.has(station) { "present" } else { "absent" }
-  count = impossible[station]
-  "clock {roster.name(station)} {value} samples={samples} {presence} path={path} impossible={count}"
 }
 
 fn figures_of(estimate: Estimate) -> Figures {
