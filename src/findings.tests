@@ -2,9 +2,10 @@
 import math { tau }
 import random
 import server/scenarios
+import ./fixtures { dial_relay, first_stations, numbered }
 import ./jitter
 import ./planner { Planner }
-import ./site { Conditions, Site, connect, read_page, with_site }
+import ./site { Conditions, Site, read_page, with_site }
 import ./station { Station }
 import ./triangle { Link, Triangle }
 
@@ -14,45 +15,22 @@ const trio: List<Text> = ["ann", "bob", "cy"]
 const ann = 0
 const cy = 2
 
-fn numbered(count: Size) -> List<Text> { List.filled_by(count, i => "s{i.zero_pad(2)}") }
-
-// Plays 60 rounds, in which only cy's conditions change, and returns the report.
-fn report_when_cy_alternates(even: Conditions, odd: Conditions) -> List<Text> {
-  var lines = List<Text>()
-  with_site(trio, site => {
-    for round in 0..60 {
-      site.play_round(station => if station != cy {
-        Conditions {}
-      } else if round % 2 == 0 {
-        even
-      } else {
-        odd
-      })
-    }
-
-    lines = site.report()
-  })
-
-  lines
-}
-
 test "a perfect clock isn't named because its way to the relay varies" {
-  lines = report_when_cy_alternates(Conditions {}, Conditions { to_relay: 4ms })
+  lines = report_when_alternating([calm, calm, slow_to_relay], [calm; 3])
   expect lines[..2]
     == ["verdict none", "clock cy 2.82e-3 samples=58 present path=2.82e-3 impossible=0"]
 }
 
 test "a path that's long but steady blocks no verdict" {
   far = Conditions { to_relay: 20ms, from_relay: 20ms }
-  lines = report_when_cy_alternates(far, Conditions { ..far, ahead: 2ms })
+  lines = report_when_alternating([calm, calm, Conditions { ..far, ahead: 2ms }], [calm, calm, far])
   expect lines[..2]
     == ["verdict wandering cy", "clock cy 2.82e-3 samples=58 present path=0 impossible=0"]
 }
 
 test "a clock is named if it's over three times as unsteady as its path, and not otherwise" {
   (ahead, value, verdict) = each((7ms, "9.89e-3", "wandering cy"), (5ms, "7.07e-3", "none"))
-  lines =
-    report_when_cy_alternates(Conditions {}, Conditions { ahead, to_relay: 2ms, from_relay: 2ms })
+  lines = report_when_alternating([calm, calm, Conditions { ..slow_each_way, ahead }], [calm; 3])
   expect lines[..2]
     == ["verdict {verdict}", "clock cy {value} samples=58 present path=2.82e-3 impossible=0"]
 }
@@ -112,7 +90,7 @@ test "a perfect clock isn't named because each of its datagrams has a random del
 }
 
 // Plays 60 rounds, and returns the report. Each list has the conditions of ann, bob and cy.
-fn report_when_all_alternate(odd: [Conditions; 3], even: [Conditions; 3]) -> List<Text> {
+fn report_when_alternating(odd: [Conditions; 3], even: [Conditions; 3]) -> List<Text> {
   var lines = List<Text>()
   with_site(trio, site => {
     site.play_through(61, (round, station) => if round % 2 == 1 {
@@ -132,7 +110,7 @@ const slow_to_relay = Conditions { to_relay: 4ms }
 const slow_each_way = Conditions { to_relay: 2ms, from_relay: 2ms }
 
 test "a perfect clock isn't named because its path and a partner's are slow by turns" {
-  expect report_when_all_alternate([calm, calm, slow_to_relay], [slow_each_way, calm, calm]) == [
+  expect report_when_alternating([calm, calm, slow_to_relay], [slow_each_way, calm, calm]) == [
     "verdict none",
     "clock cy 2.82e-3 samples=58 present path=2.82e-3 impossible=0",
     "clock ann 0 samples=58 present path=2.82e-3 impossible=0",
@@ -141,10 +119,7 @@ test "a perfect clock isn't named because its path and a partner's are slow by t
 }
 
 test "nor because its path and both of its partners' are" {
-  expect report_when_all_alternate(
-    [calm, calm, slow_to_relay],
-    [slow_to_relay, slow_to_relay, calm],
-  )
+  expect report_when_alternating([calm, calm, slow_to_relay], [slow_to_relay, slow_to_relay, calm])
     == [
       "verdict none",
       "clock cy 5.65e-3 samples=58 present path=2.82e-3 impossible=0",
@@ -154,20 +129,20 @@ test "nor because its path and both of its partners' are" {
 }
 
 test "nor because its partners' paths are slow together, while its own is steady" {
-  expect report_when_all_alternate([slow_to_relay, slow_to_relay, calm], [calm; 3])[..2]
+  expect report_when_alternating([slow_to_relay, slow_to_relay, calm], [calm; 3])[..2]
     == ["verdict none", "clock cy 2.82e-3 samples=58 present path=2.82e-3 impossible=0"]
 }
 
 test "a clock has to beat its own path, though a partner's is slow in the other rounds" {
   (ahead, value, verdict) = each((7ms, "9.89e-3", "wandering cy"), (5ms, "7.07e-3", "none"))
   odd = [calm, calm, Conditions { ..slow_each_way, ahead }]
-  expect report_when_all_alternate(odd, [slow_each_way, calm, calm])[..2]
+  expect report_when_alternating(odd, [slow_each_way, calm, calm])[..2]
     == ["verdict {verdict}", "clock cy {value} samples=58 present path=2.82e-3 impossible=0"]
 }
 
 test "its partners' paths can raise a wandering clock's path, and so withhold the verdict" {
   slow = Conditions { to_relay: 3ms, from_relay: 3ms }
-  expect report_when_all_alternate([slow, slow, Conditions { ahead: 5ms }], [calm; 3]) == [
+  expect report_when_alternating([slow, slow, Conditions { ahead: 5ms }], [calm; 3]) == [
     "verdict none",
     "clock cy 7.07e-3 samples=58 present path=4.24e-3 impossible=0",
     "clock ann 0 samples=58 present path=6.00e-3 impossible=0",
@@ -177,7 +152,7 @@ test "its partners' paths can raise a wandering clock's path, and so withhold th
 
 test "a steady clock is named if its two partners wander alike, as the README warns" {
   ahead = Conditions { ahead: 5ms }
-  expect report_when_all_alternate([ahead, ahead, calm], [calm; 3])[..2]
+  expect report_when_alternating([ahead, ahead, calm], [calm; 3])[..2]
     == ["verdict wandering cy", "clock cy 7.07e-3 samples=58 present path=0 impossible=0"]
 }
 
@@ -195,7 +170,7 @@ test "whatever the three paths do, a named clock is over three times as unsteady
   }
 
   odd[each(0..3)].ahead = each(0ms, 5ms)
-  lines = report_when_all_alternate(odd, [even; 3])
+  lines = report_when_alternating(odd, [even; 3])
   for at, name in trio {
     if lines[0] != "verdict wandering {name}" { continue }
 
@@ -242,7 +217,7 @@ fn sides_of(plan: [Triangle]) -> List<(Station, Station)> {
 // Plays a plan's eight rounds. Each has to have the triangles that `ordinary` would have chosen
 // with no failing loops, and at most one other. Returns them all.
 fn play_plan(edit site: Site, edit ordinary: Planner) -> List<Triangle> {
-  var plan = ordinary.plan(List.filled_by(site.names.size, i => Station(i)))
+  var plan = ordinary.plan(first_stations(site.names.size))
   expect Set.of(plan.flat_map(chosen => copy chosen.corners()[..])).size == site.names.size
 
   var openers = site.starts.map(start => start.opener)
@@ -381,7 +356,7 @@ test "a span's triangles are started in just the rounds that it reads, and every
   with_site(numbered(6), "3", site => {
     var own = after_idle_round(), of_span = Planner.new(), met = Set<Link>()
     var own_plan = List<Triangle>(), span_plan = List<Triangle>()
-    everyone = List.filled_by(6, i => Station(i))
+    everyone = first_stations(6)
     while site.round() <= 240 {
       if site.round() % 8 == 2 { own_plan = own.plan(everyone) }
       if site.round() % 24 == 3 { span_plan = of_span.plan(everyone) }
@@ -569,7 +544,7 @@ test "four spans of 64 stations are all measured and reported" {
 test "a round that reads four spans starts its own triangles at once, and the rest in batches" {
   with_site(numbered(64), "2,4,8,16", site => {
     var own = after_idle_round()
-    everyone = List.filled_by(64, i => Station(i))
+    everyone = first_stations(64)
     for _ in 0..5 { _ = own.plan(everyone) }
 
     // By round 48, the plans have come to differ.
@@ -665,7 +640,7 @@ test "the reports from before and after a clock is forgotten have one round, but
   with_site(numbered(42), site => {
     site.play_into(6, steady)
     expect site.report()[1].starts_with("clock s00 ") and counts_of("samples", site) == [2; 42]
-    (reader, other, new_port) = (connect(), connect(), connect())
+    (reader, other, new_port) = (dial_relay(), dial_relay(), dial_relay())
     (round, id) = round_and_id(read_page(reader, 1))
     site.forget("s00")
     later = round_and_id(read_page(other, 1))

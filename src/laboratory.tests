@@ -2,13 +2,13 @@
 import big { Integer }
 import random
 import ./exchange { Picoseconds, Reading }
+import ./fixtures { first_stations }
 import ./history { History }
 import ./path_estimates { PathEstimates }
 import ./report
 import ./roster { Roster }
 import ./round { Comparison }
 import ./schedule { Schedule }
-import ./station { Station }
 import ./triangle { Triangle }
 
 pub data Laboratory {
@@ -20,7 +20,7 @@ pub data Laboratory {
 }
 
 pub fn Laboratory.run(edit self, rounds: Size) {
-  present = List.filled_by(@jitter.size, i => Station(i))
+  present = first_stations(@jitter.size)
   for _ in 0..rounds {
     errors = @jitter.map(size => @rng.normal() * size)
     var closed = List<Comparison>()

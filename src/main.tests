@@ -6,33 +6,34 @@ import tasks
 import server/scenarios {
   checkpoint, kill, main_host, run_command, send_sigterm, start, udp_connect_to, wait, write_bytes,
 }
+import ./fixtures { long_names, numbered, settings_for, settings_with_tokens, token, tokens }
 
 with scenarios
 
 const names: List<Text> = ["ann", "bob", "cy", "di"]
 
-fn token(name: Str) -> Text { "the-secret-token-of-{name}" }
+// Runs the relay with a socket for each of the names, and for a stranger.
+fn with_relay(settings: [Text] = settings_for(names, ["--interval", "10s"]), scene: fn()) {
+  with_program(main, settings, scene)
+}
 
-fn tokens(owners: [Text]) -> Text { owners.map(name => "{name}:{token(name)}").join(",") }
+fn with_program(
+  program: concurrent fn() -> u8,
+  settings: [Text] = settings_for(names, ["--interval", "10s"]),
+  scene: fn(),
+) {
+  scenarios.run(program, settings: copy settings, () => {
+    for client in names + ["stranger"] { udp_connect_to(client, 8090) }
+    scene()
+  })
+}
 
-fn with_relay(scene: fn()) { with_program(main, scene) }
-
-fn with_program(program: concurrent fn() -> u8, scene: fn()) {
-  scenarios.run(
-    program,
-    settings: [
-      "--listen",
-      "127.0.0.1:8090",
-      "--interval",
-      "10s",
-      "STATIONS={tokens(names)}",
-      "TEAM={tokens(["tess"])}",
-    ],
-    () => {
-      for client in names + ["stranger"] { udp_connect_to(client, 8090) }
-      scene()
-    },
-  )
+// Expects the relay to exit with 2, and with an error that has `problem`.
+fn expect_refusal(settings: [Text], problem: Str) {
+  scenarios.run(main, autostart: false, () => {
+    result = run_command(settings.join(" "))
+    expect result.exit_code == 2 and result.stderr.contains(problem)
+  })
 }
 
 // Sends a datagram, unless it's empty, and returns the next one that arrives within the limit.
@@ -98,17 +99,12 @@ test "a good token isn't denied because of someone else's guesses" {
   (verb, owner, reply) = each(("hello", "ann", "welcome "), ("report", "tess", "report "))
 
   // The limit on guesses is for short tokens, and for an IP address, which these clients share.
-  scenarios.run(
-    main,
-    settings: ["--listen", "127.0.0.1:8090", "STATIONS=ann:ann-secret", "TEAM=tess:tess-secret"],
-    () => {
-      for client in [owner, "stranger"] { udp_connect_to(client, 8090) }
-      for _ in 0..50 { _ = send("stranger", "hello x") }
-      expect send(owner, "{verb} {owner}-secret") == ""
-      wait(2s)
-      expect send(owner, "{verb} {owner}-secret").starts_with(reply)
-    },
-  )
+  with_relay(settings_with_tokens("ann:ann-secret", "tess:tess-secret"), () => {
+    for _ in 0..50 { _ = send("stranger", "hello x") }
+    expect send("ann", "{verb} {owner}-secret") == ""
+    wait(2s)
+    expect send("ann", "{verb} {owner}-secret").starts_with(reply)
+  })
 }
 
 test "a datagram that isn't a request gets no reply" {
@@ -417,15 +413,9 @@ test "pages whose headings differ only in their numbers are always of one report
 ) {
   // These make two pages. Each step has one more station dial in on each, so the pages of one
   // report always have the same number present, and those of two seldom do.
-  roster = List.filled_by(20, i => "station-{i.zero_pad(24)}")
-  settings: List<Text> = [
-    "--listen=127.0.0.1:8090",
-    "--interval=10s",
-    "STATIONS={tokens(roster)}",
-    "TEAM={tokens(["tess"])}",
-  ]
-  scenarios.run(main, settings: settings, () => {
-    for client in names + roster { udp_connect_to(client, 8090) }
+  roster = long_names(20)
+  with_relay(settings_for(roster, ["--interval=10s"]), () => {
+    for client in roster { udp_connect_to(client, 8090) }
     var present_in = Map<Text, Int>()
     for at, (mishap, reader, number) in steps.first_items(8) {
       var from = Text(reader.name)
@@ -611,53 +601,32 @@ test "each side of each triangle is started, with an id that no other would hit 
 }
 
 test "a roster that can't be used stops the relay from starting" {
-  scenarios.run(main, autostart: false, () => {
-    roster = tokens(each(["a/b"], ["n".repeat(33)], List.filled_by(65, i => "s{i}")))
-    result = run_command("STATIONS={roster} TEAM={tokens(["tess"])} --listen 127.0.0.1:8090")
-    expect result.exit_code == 2 and result.stderr.contains("STATIONS: ")
-  })
+  roster = each<List<Text>>(["a/b"], ["n".repeat(33)], numbered(65))
+  expect_refusal(settings_for(roster), "STATIONS: ")
 }
 
 test "the relay starts with one to four spans, in any order" {
-  spans = each("2", "100000,2,3,4")
-  scenarios.run(
-    main,
-    settings: [
-      "--listen",
-      "127.0.0.1:8090",
-      "--spans",
-      spans,
-      "STATIONS={tokens(names)}",
-      "TEAM={tokens(["tess"])}",
-    ],
-    () => {
-      udp_connect_to("ann", 8090)
-      dial_in(["ann"])
-    },
-  )
+  with_relay(settings_for(names, ["--spans", each("2", "100000,2,3,4")]), () => dial_in(["ann"]))
 }
 
 test "any other spans stop the relay from starting" {
-  scenarios.run(main, autostart: false, () => {
-    spans = each(
-      "1",
-      "100001",
-      "10,10",
-      "2,3,4,5,6",
-      "10,",
-      "10s",
-      "",
-      ",10",
-      "+10",
-      "-10",
-      "2.5",
-      "10,010",
-      "9".repeat(30),
-    )
-    environment = "STATIONS={tokens(names)} TEAM={tokens(["tess"])}"
-    result = run_command("{environment} --listen 127.0.0.1:8090 --spans={spans}")
-    expect result.exit_code == 2 and result.stderr.contains("--spans")
-  })
+  spans = each(
+    "1",
+    "100001",
+    "10,10",
+    "2,3,4,5,6",
+    "10,",
+    "10s",
+    "",
+    ",10",
+    "+10",
+    "-10",
+    "2.5",
+    "10,010",
+    "9".repeat(30),
+  )
+
+  expect_refusal(settings_for(names, ["--spans={spans}"]), "--spans")
 }
 
 test "a shutdown is prompt" {
@@ -668,21 +637,9 @@ test "a shutdown is prompt" {
   })
 }
 
-// Runs the relay with these stations and options. tess is the team, unless `team` says otherwise.
-fn with_settings(stations: Str, options: [Text], team: Str = tokens(["tess"]), scene: fn()) {
-  scenarios.run(
-    main,
-    settings: options + ["--listen", "127.0.0.1:8090", "STATIONS={stations}", "TEAM={team}"],
-    () => {
-      for client in names + ["stranger"] { udp_connect_to(client, 8090) }
-      scene()
-    },
-  )
-}
-
 test "the relay starts with the shortest or the longest interval, or with no tolerance" {
   (option, value) = each(("--interval", "10ms"), ("--interval", "24h"), ("--tolerance", "0s"))
-  with_settings(tokens(names[..3]), [option, value], () => dial_in(["ann"]))
+  with_relay(settings_for(names[..3], [option, value]), () => dial_in(["ann"]))
 }
 
 test "an interval that's out of range, or a tolerance in nanoseconds, stops the relay from starting" {
@@ -692,22 +649,18 @@ test "an interval that's out of range, or a tolerance in nanoseconds, stops the 
     ("--tolerance 50ns", "--tolerance"),
   )
 
-  scenarios.run(main, autostart: false, () => {
-    environment = "STATIONS={tokens(names[..3])} TEAM={tokens(["tess"])}"
-    result = run_command("{environment} --listen 127.0.0.1:8090 {option}")
-    expect result.exit_code == 2 and result.stderr.contains(problem)
-  })
+  expect_refusal(settings_for(names[..3], [option]), problem)
 }
 
 test "a span that's written with a leading zero is reported without it" {
-  with_settings(tokens(names[..3]), ["--interval", "1h", "--spans", "010"], () => {
+  with_relay(settings_for(names[..3], ["--interval", "1h", "--spans", "010"]), () => {
     (_, body) = send("stranger", "report {token("tess")}").cut('\n')
     expect body?.lines().get(4) == "span 10 verdict none"
   })
 }
 
 test "page 0 has just the heading, and a request for a negative page gets no reply" {
-  with_settings(tokens(names[..3]), ["--interval", "1h", "--spans", "010"], () => {
+  with_relay(settings_for(names[..3], ["--interval", "1h", "--spans", "010"]), () => {
     first = send("stranger", "report {token("tess")}")
     id = first.lines()[0].cut_text(" id=").1 else panic("no id")
     expect send("stranger", "report {token("tess")} 0") == "report round=0 page=0 pages=1 id={id}\n"
@@ -724,7 +677,7 @@ test "a request of 512 bytes is answered, and one of 513 isn't" {
 
 test "one name can have two tokens, and one token can be both a station's and the team's" {
   stations = "{tokens(names[..3])},cy:{token("cy-again")}"
-  with_settings(stations, [], tokens(["tess", "ann"]), () => {
+  with_relay(settings_with_tokens(stations, tokens(["tess", "ann"])), () => {
     for owner in ["cy", "cy-again"] { expect send("cy", "hello {token(owner)}") == "welcome cy\n" }
 
     dial_in(["ann"])

@@ -1,6 +1,5 @@
+import ./fixtures { first_stations }
 import ./station { max_stations }
-
-fn first_stations(count: Size) -> List<Station> { List.filled_by(count, i => Station(i)) }
 
 test "fewer than three stations aren't paired" {
   var planner = Planner.new()

@@ -1,4 +1,5 @@
 import random
+import ./fixtures { long_names }
 import ./laboratory { Laboratory, report_of }
 import ./roster { Roster }
 
@@ -9,9 +10,7 @@ data Desk {
   publisher: Publisher = Publisher.new(),
 }
 
-fn three_page_desk() -> Desk {
-  Desk { roster: Roster.new(List.filled_by(24, i => "station-{i.zero_pad(24)}")) }
-}
+fn three_page_desk() -> Desk { Desk { roster: Roster.new(long_names(24)) } }
 
 fn Desk.page(edit self, number: Size, reader: u16 = 0) -> Text {
   if @publisher.needs_report(@history, number) {

@@ -1,4 +1,5 @@
 import random
+import ./fixtures { first_stations }
 
 fn triangles_of(count: Size) -> List<Triangle> {
   var all = List<Triangle>()
@@ -24,11 +25,11 @@ test "the schedule agrees with a plain queue, as stations come and go and loops 
 
   // The model's planner never hears of a failing loop. Its queue has the longest wait first.
   var planner = Planner.new(), queue = copy all, plan = List<Triangle>(), age = 0
-  var present = List.filled_by(count, i => Station(i)), failing = List<Triangle>()
+  var present = first_stations(count), failing = List<Triangle>()
   for _ in 0..300 {
     if rng.below(12) == 0 { failing = all.filter(_ => rng.below(4) == 0) }
     if rng.below(12) == 0 {
-      present = List.filled_by(count, i => Station(i)).filter(_ => rng.below(5) > 0)
+      present = first_stations(count).filter(_ => rng.below(5) > 0)
     }
 
     plan.retain(kept => is_present(kept, present))

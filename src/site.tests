@@ -3,6 +3,7 @@ import net
 import sim
 import tasks
 import server/scenarios
+import ./fixtures { dial_relay, settings_for, token }
 import ./main
 import ./station { Station }
 import ./triangle { Link }
@@ -31,28 +32,16 @@ pub data Site {
   rounds_played: Size = 0,
 }
 
-fn token(name: Str) -> Text { "the-secret-token-of-{name}" }
-
 // The interval is 1 s. The stations dial in during the relay's first round, which is idle.
 pub fn with_site(names: [Text], spans: Str = "", scene: fn(edit Site)) {
   sim.set_max_delay(0ms)  // The stamps are made up, so the relay's holds mustn't vary.
-  stations = names.map(name => "{name}:{token(name)}").join(",")
-  var settings: List<Text> = ["--listen", "127.0.0.1:8090"]
-  if spans != "" { settings.push("--spans={spans}") }
-  scenarios.run(
-    main.main,
-    settings: settings + ["STATIONS={stations}", "TEAM=tess:{token("tess")}"],
-    () => {
-      var site = Site { names: copy names, sockets: names.map(_ => connect()), team: connect() }
-      site.await_round()
-      scene(edit site)
-    },
-  )
-}
-
-pub fn connect() -> net.Socket {
-  :ok(socket) = Udp.connect("127.0.0.1", 8090) else panic("the relay is listening")
-  socket
+  options: List<Text> = if spans == "" { [] } else { ["--spans={spans}"] }
+  scenarios.run(main.main, settings: settings_for(names, options), () => {
+    sockets = names.map(_ => dial_relay())
+    var site = Site { names: copy names, sockets, team: dial_relay() }
+    site.await_round()
+    scene(edit site)
+  })
 }
 
 // A simulated clock moves on by 1 ms in a very busy round, so a reply has to have longer than that.

@@ -1,9 +1,8 @@
 import random
 import ./exchange { Hold }
+import ./fixtures { first_stations }
 import ./planner { Planner }
 import ./round { ExchangeId }
-
-fn first_stations(count: Size) -> List<Station> { List.filled_by(count, i => Station(i)) }
 
 // A round in which each of these triangles closed. Its readings are timed by its number.
 fn measured(triangles: [Triangle], number: Int) -> Round {

@@ -5,20 +5,17 @@ import server/scenarios {
 }
 import random
 import tasks
+import ../fixtures { dial_relay, long_names, numbered, settings_for, token }
 import ../main as relay
 import ../request
-import ./proxy { Proxy, dial_relay }
+import ./proxy { Proxy }
 
 with scenarios
 
-fn token(name: Str) -> Text { "the-secret-token-of-{name}" }
-
 fn with_relay(names: [Text], options: [Text] = [], scene: fn()) {
-  stations = names.map(name => "{name}:{token(name)}").join(",")
   scenarios.run(
     relay.main,
-    settings: options
-      + ["--listen", "127.0.0.1:8090", "STATIONS={stations}", "TEAM=tess:{token("tess")}"],
+    settings: settings_for(names, options),
     other_programs: _ => main(),
     scene,
   )
@@ -76,7 +73,7 @@ test "forget prints the name of any station, and any other name is an error" {
 }
 
 test "several who forget clocks at once, as stations play and others read, leave the rest measured" {
-  names = List.filled_by(24, i => "station-{i.zero_pad(24)}")
+  names = long_names(24)
   with_relay(names, () => {
     _stations = names[..6].map(name => start_command(command(name, "station"), program: "client"))
     wait(6s)
@@ -98,8 +95,6 @@ test "several who forget clocks at once, as stations play and others read, leave
     }
   })
 }
-
-fn numbered(count: Size) -> List<Text> { List.filled_by(count, i => "s{i.zero_pad(2)}") }
 
 fn start_behind_proxy() -> scenarios.HostProcess {
   start_command("TOKEN={token("tess")} --relay 127.0.0.1:9000 report", program: "client")
@@ -158,11 +153,7 @@ test "so does any whose round trips take up to 3 s, though its datagrams overtak
 
 // With these, a report has 325 lines in 27 pages.
 fn with_long_report(scene: fn()) {
-  with_relay(
-    List.filled_by(64, i => "station-{i.zero_pad(24)}"),
-    ["--spans=10,100,1000,10000"],
-    scene,
-  )
+  with_relay(long_names(64), ["--spans=10,100,1000,10000"], scene)
 }
 
 test "64 readers who start together all print a long report" {

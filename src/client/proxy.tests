@@ -1,17 +1,13 @@
 // A network between one client and the relay, which a test controls. The client dials port 9000.
 import net
 import tasks
+import ../fixtures { dial_relay }
 
 pub data Proxy { front: net.Socket, back: net.Socket }
 
 pub fn Proxy.new() -> Proxy {
   :ok(front) = Udp.listen("127.0.0.1", 9000) else panic("the port is free")
   Proxy { front, back: dial_relay() }
-}
-
-pub fn dial_relay() -> net.Socket {
-  :ok(socket) = Udp.connect("127.0.0.1", 8090) else panic("the relay is listening")
-  socket
 }
 
 // From now on, the relay sees the client at another port.
