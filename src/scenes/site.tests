@@ -3,10 +3,10 @@ import net
 import sim
 import tasks
 import server/scenarios
-import ./fixtures { dial_relay, settings_for, token }
-import ./main
-import ./station { Station }
-import ./triangle { Link }
+import ../fixtures { dial_relay, settings_for, token }
+import ../main
+import ../station { Station }
+import ../triangle { Link }
 
 // What a station's clock and its path to the relay do in one round.
 pub data Conditions {
