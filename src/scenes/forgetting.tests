@@ -1,10 +1,11 @@
 // What goes from the report when the team has a clock forgotten, and what stays.
-import server/scenarios
-import ../fixtures { dial_relay, numbered }
+import server/scenarios { wait }
+import ../fixtures { dial_relay, numbered, token }
 import ../station { Station }
 import ../triangle { Link }
 import ./findings { cy, cy_saws, lines_at, link_lines, samples_at, started, steady, trio }
 import ./site { Conditions, Site, read_page, with_site }
+import ./wire { await_start, dial_in, names, play, send, with_relay, without_id }
 
 with scenarios
 
@@ -30,6 +31,36 @@ fn round_and_id(page: Str) -> (Text, Text) {
   ["report", round, _, _, id] =
     page.lines()[0].words().list()[..] else panic("no id in {page.lines()[0]}")
   (round, id)
+}
+
+test "a forget changes nothing unless it has a team token and one name, of a clock with a record" {
+  with_relay(() => {
+    for _ in 0..3 {
+      dial_in(names[..3])
+      ids = [await_start("ann", "bob"), await_start("bob", "cy"), await_start("cy", "ann")]
+      for at, id in ids { play(id, names[at], names[(at + 1) % 3], 0) }
+    }
+
+    dial_in(names[..3])
+    wait(10s)
+    before = send("stranger", "report {token("tess")}")
+    expect before.count(" samples=1 ") == 3
+    for (owner, rest, reply) in [
+      ("tess", " dee", "unknown\n"),
+      ("tess", " a/b", "unknown\n"),
+      ("tess", " tess", "unknown\n"),
+      ("ann", " cy", "denied\n"),
+      ("tess", "", ""),
+      ("tess", " cy bob", ""),
+    ] {
+      expect send("stranger", "forget {token(owner)}{rest}") == reply
+      expect send("stranger", "report {token("tess")}") == before
+    }
+
+    // This makes a new report, which says the same.
+    expect send("stranger", "forget {token("tess")} di") == "forgot di\n"
+    expect without_id(send("stranger", "report {token("tess")}")) == without_id(before)
+  })
 }
 
 test "a forgotten clock leaves the report at once, and is judged afresh from the next round" {
