@@ -45,7 +45,7 @@ test "a reader keeps its report until 64 others have asked since it last did" {
   }
 }
 
-test "one who is partway through also keeps it until 64 of those others are partway through too" {
+test "a reader who is partway through keeps its report until 64 others are partway through too" {
   var desk = three_page_desk()
   _ = desk.page(1)
   desk.history.add_round([], [])

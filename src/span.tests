@@ -45,7 +45,7 @@ test "a span keeps its latest 200 readings, empty ones too, and makes up none th
     == List.filled_by(200, i => [102 + 2 * i].filter(number => number % 10 != 0))
 }
 
-// A span as the ticket words it. Each reading is the triangles that closed.
+// A span as README.md words it. Each reading is the triangles that closed.
 data Model {
   length: Int,
   planner: Planner = Planner.new(),

@@ -92,7 +92,7 @@ test "a forgotten clock leaves the report at once, and is judged afresh from the
   })
 }
 
-test "an exchange that's under way finishes but doesn't count, and asking again forgets again" {
+test "a forgotten clock's exchange finishes but doesn't count, and asking again forgets again" {
   with_site(trio, site => {
     site.play_through(49, steady)
     to_cy = site.starts.remove(
@@ -113,7 +113,7 @@ test "an exchange that's under way finishes but doesn't count, and asking again 
   })
 }
 
-test "each span forgets the reading that's under way too" {
+test "forgetting a clock drops each span's reading that's under way" {
   with_site(trio, "2,5", site => {
     site.play_into(20, cy_saws)
     site.forget("cy")

@@ -203,7 +203,7 @@ test "a large jump withholds a span's verdict until its readings are too old" {
   })
 }
 
-test "a clock's path is judged at the span too" {
+test "a clock has to beat its own path to be named at a span" {
   with_site(trio, "10", site => {
     site.play_through(300, (round, station) => {
       Conditions { to_relay: if station == cy and round % 20 >= 10 { 4ms } else { 0s } }
