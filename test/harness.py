@@ -10,6 +10,9 @@ import time
 
 PORT = int(os.environ["PORT"])
 
+# The most stations that the relay allows, with the longest names.
+FULL_ROSTER = [f"station-{number:024}" for number in range(64)]
+
 
 def token(name):
     return f"the-secret-token-of-{name}"

@@ -2,10 +2,8 @@
 """Starts 64 sample clients at once, on a report of 27 pages. That's 8 s of the relay's limit."""
 from concurrent.futures import ThreadPoolExecutor
 
-from harness import as_team, relay
+from harness import FULL_ROSTER, as_team, relay
 
-NAMES = [f"station-{number:024}" for number in range(64)]
-
-with relay(NAMES, "--spans", "10,100,1000,10000"), ThreadPoolExecutor(64) as pool:
+with relay(FULL_ROSTER, "--spans", "10,100,1000,10000"), ThreadPoolExecutor(64) as pool:
     readers = [pool.submit(as_team, "report", timeout=60) for _ in range(64)]
     assert [len(reader.result()) for reader in readers] == [325] * 64
