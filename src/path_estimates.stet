@@ -9,8 +9,8 @@
 // - `own` is from the station's own delay, which is the half delays of its two links, less that of
 //   the third, all halved. It has nothing of its partners' paths.
 //
-// That last halving would have to round. So both estimates multiply changes that are doubled, which
-// puts their totals in quarters. What this module gives out is in the units of a clock's total.
+// That last halving would have to round. So it's left out, which makes each square four times as
+// large, and both totals are kept in quarters. The methods work in the units of a clock's total.
 import big { Integer }
 import ./sampling { Changes, Sample }
 import ./station { Station }
@@ -27,8 +27,9 @@ pub fn estimate(station: Station, samples: [Sample]) -> PathEstimates {
     invariant shared.value() == samples[..at].sum(done => exact_shared(done, station))
     invariant own.value() == samples[..at].sum(done => exact_own(done, station))
 
-    shared = shared.add(shared_term(each, station))
-    own = own.add(own_term(each, station))
+    added = terms(each, station)
+    shared = shared.add(added.shared)
+    own = own.add(added.own)
   }
 
   PathEstimates { shared, own }
@@ -39,24 +40,21 @@ pub spec fn PathEstimates.is_from(self, station: Station, samples: [Sample]) -> 
     and @own.value() == samples.sum(each => exact_own(each, station))
 }
 
-// A delay has no direction, so the sign isn't flipped as it is in a clock's share.
-fn shared_term(sample: Sample, corner: Station) -> Integer {
-  require sample.triangle.has(corner)
-  claim result.value() == exact_shared(sample, corner)
-
-  (toward, away) = sample.half_delays.beside(corner, sample.triangle)
-  Integer.from_i128(2 * toward).mul(Integer.from_i128(2 * away))
-}
-
-fn own_term(sample: Sample, corner: Station) -> big.Nat {
-  require sample.triangle.has(corner)
-  claim result.value() == exact_own(sample, corner)
+// What one sample adds to each total. A delay has no direction, so no sign is flipped as it is in a
+// clock's share.
+fn terms(sample: Sample, corner: Station) -> PathEstimates {
+  proved require sample.triangle.has(corner)
+  claim result.shared.value() == exact_shared(sample, corner)
+  claim result.own.value() == exact_own(sample, corner)
 
   Changes { ab, bc, ca } = sample.half_delays
   (toward, away) = sample.half_delays.beside(corner, sample.triangle)
   opposite = ab + bc + ca - toward - away
-  doubled = Integer.from_i128(toward + away - opposite).magnitude
-  doubled.mul(doubled)
+  own_doubled = Integer.from_i128(toward + away - opposite).magnitude
+  PathEstimates {
+    shared: Integer.from_i128(4 * toward).mul(Integer.from_i128(away)),
+    own: own_doubled.mul(own_doubled),
+  }
 }
 
 // A station has no part in a sample of other clocks.

@@ -12,7 +12,7 @@ import ./station { Station }
 // The product of the changes on a corner's two links. They run opposite ways, so the sign is
 // flipped.
 fn share(sample: Sample, corner: Station) -> Integer {
-  require sample.triangle.has(corner)
+  proved require sample.triangle.has(corner)
   claim result.value() == exact_share(sample, corner)
 
   (toward, away) = sample.offsets.beside(corner, sample.triangle)
