@@ -30,7 +30,6 @@
 - When a station becomes absent, its triangles stop, and its partners wait for the next plan. That
   comes at once if no triangle is left, but an extra one keeps its plan going like any other. An
   absence between two of a span's readings stops nothing there.
-- Being a plan's extra triangle doesn't count as a turn in the ordinary rotation.
 - A span is written in digits alone, so `+10` is refused, and `010` is 10.
 - A station has one address, and the latest `hello` wins. One whose address is taken by another is
   absent at once.
