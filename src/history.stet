@@ -16,7 +16,7 @@ pub type History {
   for_clocks: Window<Comparison>,  // the same, which clocks are judged by
   impossible: Window<Link>,        // the exchanges that were answered `impossible`
   pub readonly rounds_ended: Size = 0,
-  pub readonly forgets: Size = 0,  // how many there have been, with none counted twice in a round
+  pub readonly forgets: Size = 0,  // how often a clock was forgotten, at most once each in a round
 }
   claim @for_links.limit == 1000 and @for_clocks.limit == 1000 and @impossible.limit == 1000
   claim @for_clocks.rounds.size == @for_links.rounds.size

@@ -365,11 +365,18 @@ fn Relay.send_report(edit self, route: Route, token: Str, page: Size) {
       == if (old @publisher).needs_report(old @history, page) { 1 } else { 0 }
   }
 
-  claim before Publisher.publish(_, history, _, lines) {
-    identical(history, old @history)
+  claim before Publisher.publish(given, history, _, lines) {
+    identical(given, old @publisher)
+      and identical(history, old @history)
       and (last Relay.report_lines(relay, _) returned made
         and lines == made
         and identical(relay, Relay { ..old self, pages: relay.pages }))
+  }
+
+  // So no page is chosen while the latest report is out of date, and one that isn't is kept.
+  claim before Publisher.page(given, _, _) {
+    not given.needs_report(old @history, page)
+      and (Publisher.publish called or identical(given, old @publisher))
   }
 
   // Each report that's made has an id that was drawn for it alone.

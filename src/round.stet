@@ -10,7 +10,11 @@ pub type ExchangeId = distinct Int
 pub data Comparison { triangle: Triangle, ab: Reading, bc: Reading, ca: Reading }
 
 pub Comparison is Involving {
-  fn involves(self, station: Station) -> Bool { @triangle.has(station) }
+  fn involves(self, station: Station) -> Bool {
+    claim result == (station == @triangle.a or station == @triangle.b or station == @triangle.c)
+
+    @triangle.has(station)
+  }
 }
 
 pub data Side { id: ExchangeId, exchange: Exchange }
