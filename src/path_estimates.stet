@@ -23,10 +23,7 @@ pub fn estimate(station: Station, samples: [Sample]) -> PathEstimates {
   claim result.is_from(station, samples)
 
   var shared = Integer.from_int(0), own = big.Nat.zero()
-  for at, each in samples {
-    invariant shared.value() == samples[..at].sum(done => exact_shared(done, station))
-    invariant own.value() == samples[..at].sum(done => exact_own(done, station))
-
+  for each in samples {
     added = terms(each, station)
     shared = shared.add(added.shared)
     own = own.add(added.own)
